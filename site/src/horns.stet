@@ -39,6 +39,12 @@ pub data Pair { upper: Horn, lower: Horn }
 
 pub fn Pair.flipped(self) -> Pair { Pair { upper: @lower, lower: @upper } }
 
+pub fn Pair.has(self, section: Section) -> Bool { @upper.has(section) or @lower.has(section) }
+
+pub fn Pair.sections(self) -> List<Section> {
+  Kind.all.flat_map(kind => [@upper.section(kind), @lower.section(kind)])
+}
+
 pub fn Pair.has_same_horns(self, other: Pair) -> Bool { self == other or self == other.flipped() }
 
 // How much longer a section is than the shortest of its kind, in finger widths.
