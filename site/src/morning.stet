@@ -1,0 +1,88 @@
+// One morning's play. Only this module can see the true lengths before sunrise.
+import ./horns { Charm, Kind, Muddle, Pair }
+import ./lessons { Lesson }
+import ./roof { Roof }
+
+pub data Clue { pair: Pair, rings: Int }
+
+pub type Morning {
+  pub readonly lesson: Lesson,
+  pub readonly roof: Roof,
+  pub readonly clues: List<Clue> = [],
+  pub readonly is_over: Bool = false,
+  muddle: Muddle,
+}
+  // Every medallion is true.
+  claim every clue in @clues { clue.rings == @muddle.rings(clue.pair) }
+  claim @clues.size <= @lesson.trials
+  // Nobody pays twice for the same two horns.
+  claim every later in 0..@clues.size {
+    every earlier in 0..later { not @clues[earlier].pair.has_same_horns(@clues[later].pair) }
+  }
+  claim @roof.pair_count() == @lesson.pair_count
+
+pub fn Morning.new(lesson: Lesson, seed: Int) -> Morning {
+  Morning { lesson, roof: Roof(lesson.pair_count), muddle: lesson.deal(seed) }
+}
+
+pub fn Morning.trials_left(self) -> Int { @lesson.trials - @clues.size }
+
+pub fn rings_heard(clues: [Clue], pair: Pair) -> Int? {
+  clues.first_where(clue => clue.pair.has_same_horns(pair))?.rings
+}
+
+pub fn Morning.swap(edit self, kind: Kind, first: Charm, second: Charm) {
+  claim identical(self, Morning { ..old self, roof: @roof })
+  claim if old @is_over { identical(self, old self) }
+
+  if not @is_over { @roof.swap(kind, first, second) }
+}
+
+pub fn Morning.lay_out(edit self, pair: Pair) {
+  claim identical(self, Morning { ..old self, roof: @roof })
+  claim if old @is_over { identical(self, old self) }
+
+  if not @is_over { @roof.lay_out(@roof.nearest_mat(pair), pair) }
+}
+
+// The monks blow the two horns on a mat. That adds a clue if they're new and the tea is warm.
+pub fn Morning.sound(edit self, mat: Int) {
+  require 0 <= mat < @roof.pair_count()
+  spec sounded = old @roof.pair(mat)
+  spec is_new = every clue in old @clues { not clue.pair.has_same_horns(sounded) }
+  claim identical(self, Morning { ..old self, clues: @clues })
+  claim if is_new and not @is_over and old @clues.size < @lesson.trials {
+    @clues == old @clues + [Clue { pair: sounded, rings: @muddle.rings(sounded) }]
+  } else {
+    @clues == old @clues
+  }
+
+  pair = @roof.pair(mat)
+  if @is_over or @trials_left() == 0 or rings_heard(@clues, pair) is not none { return }
+  @clues.push(Clue { pair, rings: @muddle.rings(pair) })
+}
+
+pub fn Morning.greet_sunrise(edit self) {
+  claim identical(self, Morning { ..old self, is_over: true })
+
+  @is_over = true
+}
+
+pub fn Morning.is_won(self) -> Bool {
+  // Any arrangement that matches every pair wins, whether or not it was tried, and no other does.
+  spec horns = @roof.horns
+  spec is_matched = every mat in 0..@lesson.pair_count {
+    @muddle.length(horns[2 * mat]) == @muddle.length(horns[2 * mat + 1])
+  }
+
+  claim result == (@is_over and is_matched)
+
+  @is_over and @roof.is_matched(@muddle)
+}
+
+// By daylight, the sections can be measured.
+pub fn Morning.revealed(self) -> Muddle? {
+  claim result == if @is_over { some(@muddle) } else { none }
+
+  if @is_over { @muddle } else { none }
+}
