@@ -1,0 +1,103 @@
+// Works a morning out as a player has to, from the smith's measures and the clues alone.
+import ./horns { Charm, Horn, Kind, Muddle, Pair }
+import ./lessons { Lesson }
+import ./morning { Clue }
+import ./roof { Roof }
+
+// Three sections can differ by at most four fingers each.
+const most_rings = 12
+
+pub type Advice = finish(Roof) | sound(Pair)
+
+// The muddles that the clues haven't ruled out.
+pub fn possible(muddles: [Muddle], clues: [Clue]) -> List<Muddle> {
+  claim every muddle: Muddle {
+    result.has(muddle)
+      == (muddles.has(muddle) and every clue in clues { muddle.rings(clue.pair) == clue.rings })
+  }
+
+  muddles.filter(muddle => clues.all(clue => muddle.rings(clue.pair) == clue.rings))
+}
+
+// This ignores how the horns lie now, so the advice holds still while it's being followed.
+pub fn advise(lesson: Lesson, muddles: [Muddle]) -> Advice {
+  // The advice to finish is never a guess.
+  claim if result is :finish(roof) {
+    every muddle in muddles { roof.is_matched(muddle) }
+  }
+
+  start = Roof(lesson.pair_count)
+  if sure_roof(start, muddles) is some(roof) { return :finish(roof) }
+
+  var pair = doubtful_pair(start, muddles)
+  for _ in 0..2 {
+    for kind in Kind.all {
+      choices = variations(pair, kind, start.horns)
+      pair = choices.min_by(choice => doubt_left(choice, muddles)) else panic("a roof has horns")
+    }
+  }
+
+  :sound(pair)
+}
+
+// Looks for an arrangement that wins in all the muddles, leaving the mats before `mat` as they are.
+fn sure_roof(roof: Roof, muddles: [Muddle], mat: Size = 0) -> Roof? {
+  claim if result is some(sure) {
+    every muddle in muddles { sure.is_matched(muddle) }
+  }
+
+  if mat >= roof.pair_count() {
+    return if muddles.all(muddle => roof.is_matched(muddle)) { roof } else { none }
+  }
+
+  var pairs: List<Pair> = [roof.pair(mat)]
+  for kind in Kind.all {
+    pairs = pairs.flat_map(pair => variations(pair, kind, roof.horns[2 * mat..]))
+
+    // The order of the horns doesn't matter, so this mouth may as well stay where it is.
+    pairs.retain(pair => pair.upper.mouth == roof.pair(mat).upper.mouth)
+  }
+
+  for pair in pairs {
+    if not always_agrees(pair, muddles) { continue }
+    var next = roof
+    next.lay_out(mat, pair)
+    if sure_roof(next, muddles, mat: mat + 1) is some(sure) { return sure }
+  }
+
+  none
+}
+
+fn always_agrees(pair: Pair, muddles: [Muddle]) -> Bool {
+  muddles.all(muddle => muddle.rings(pair) == 0)
+}
+
+// A pair that agrees in the first muddle but not in all of them, so hearing it must rule some out.
+fn doubtful_pair(start: Roof, muddles: [Muddle]) -> Pair {
+  hopeful = sure_roof(start, muddles[..1]) else panic("every muddle can be put right")
+  hopeful.pairs().first_where(pair => not always_agrees(pair, muddles))
+    else panic("that roof is sure")
+}
+
+// `pair`, with each choice of two sections of one kind from among `horns`.
+fn variations(pair: Pair, kind: Kind, horns: [Horn]) -> List<Pair> {
+  var found = List<Pair>()
+  for first in horns {
+    for second in horns {
+      if first == second { continue }
+      found.push(Pair {
+        upper: pair.upper.fitted(kind, first.charm(kind)),
+        lower: pair.lower.fitted(kind, second.charm(kind)),
+      })
+    }
+  }
+
+  found
+}
+
+// This is in proportion to how many muddles would be left, on average, after hearing `pair`.
+fn doubt_left(pair: Pair, muddles: [Muddle]) -> Int {
+  var counts = [0; most_rings + 1]
+  for muddle in muddles { counts[muddle.rings(pair)] += 1 }
+  counts.sum(count => count * count)
+}
