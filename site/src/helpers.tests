@@ -1,0 +1,27 @@
+// Steps and questions that the page tests share.
+import test_tabs { BrowserTab, css, open_tab }
+
+// The long sections here are the sun and moon mouths (+1), the moon and drop middles (+2), and the
+// moon and leaf bells (+3). So the horns begin as sun 1, moon 6, leaf 3 and drop 2.
+pub fn open_twins() -> BrowserTab { open_tab("/") }
+
+pub fn swap(tab: BrowserTab, kind: Str, first: Str, second: Str) {
+  tab.click("{first} {kind}")
+  tab.click("{second} {kind}")
+}
+
+pub fn sound(tab: BrowserTab, pair: Int) { tab.click("Sound pair {pair}") }
+
+// The charms on a mat, from the upper horn's mouth to the lower horn's bell.
+pub fn charms_on(tab: BrowserTab, pair: Int) -> Text {
+  var charms = List<Text>()
+  for horn in 1..=2 {
+    for place in 1..=3 {
+      name =
+        tab.name_of(css(".mat:nth-child({pair}) .horn:nth-child({horn}) .piece:nth-child({place})"))
+      charms.push(name.cut(' ').0)
+    }
+  }
+
+  charms.join(" ")
+}

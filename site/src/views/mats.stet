@@ -1,0 +1,50 @@
+// The mats on the roof, where the horns are fitted together.
+import ../art/sections { SectionShape, section_width }
+import ../game
+import ../rules/horns { Horn, Kind, Pair, Section }
+import ../rules/morning { rings_heard }
+import ../words
+
+pub view Mats() {
+  <div class="mats">
+    for mat, pair in game.morning.roof.pairs() key mat { <Mat mat={mat} pair={pair}/> }
+  </div>
+}
+
+view Mat(mat: Int, pair: Pair) {
+  live heard = rings_heard(game.morning.clues, pair)
+
+  <section class="mat" class.agreed={@heard == 0} aria-label="Pair {mat + 1}">
+    <HornRow horn={pair.upper}/>
+    <HornRow horn={pair.lower}/>
+    <footer>
+      <p class="heard">
+        if @heard is some(count) { {words.rings(count)} } else { "not yet heard" }
+      </p>
+      <button class="primary" disabled={game.morning.trials_left() == 0} on.click={game.sound(mat)}>
+        "Sound pair {mat + 1}"
+      </button>
+    </footer>
+  </section>
+}
+
+view HornRow(horn: Horn) {
+  <div class="horn">
+    for kind in Kind.all { <Piece section={horn.section(kind)}/> }
+  </div>
+}
+
+view Piece(section: Section) {
+  <button
+    class="piece plain"
+    class.fits={game.held?.kind == section.kind}
+    aria-label={section.name()}
+    aria-pressed={game.held == section}
+    on.click={game.pick(section)}
+  >
+    // A new key replays the animation of the section being set down.
+    <svg key={section.charm} viewBox="0 -26 {section_width} 52" aria-hidden="true">
+      <SectionShape section={section}/>
+    </svg>
+  </button>
+}
