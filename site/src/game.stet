@@ -1,5 +1,5 @@
 // The morning that's being played, and what the player can do in it.
-import ./rules/horns { Section }
+import ./rules/horns { Pair, Section }
 import ./rules/morning { Morning }
 
 pub var morning = Morning(:twins, 1)
@@ -14,6 +14,11 @@ pub fn pick(section: Section) {
   } else {
     @held = section
   }
+}
+
+pub fn lay_out(pair: Pair) {
+  @held = none
+  @morning.lay_out(pair)
 }
 
 pub fn sound(mat: Int) {

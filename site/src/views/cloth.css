@@ -1,0 +1,59 @@
+.cloth { display: flex; justify-content: center; margin: 0; padding: 0; list-style: none }
+li { flex: 0 1 112px; min-width: 0; height: 172px; margin: 0 }
+
+/* The quarter circles in the corners join up with the next panel's, into one printed border. */
+.panel {
+  --corner: var(--saffron) 0 3px, #0000 3.5px 6px, #5a6cc4 6.5px 8px, #0000 8.5px 11px, #5a6cc4 11.5px 12.5px, #0000 13px;
+  --selvedge: repeating-linear-gradient(90deg, var(--saffron) 0 4px, #0000 4px 8px);
+  display: flex;
+  flex-direction: column;
+  align-items: center;
+  justify-content: center;
+  gap: 1px;
+  width: 100%;
+  height: 100%;
+  padding: 7px 3px;
+  border-radius: 0;
+  background:
+    radial-gradient(circle at 0 0, var(--corner)),
+    radial-gradient(circle at 100% 0, var(--corner)),
+    radial-gradient(circle at 0 100%, var(--corner)),
+    radial-gradient(circle at 100% 100%, var(--corner)),
+    var(--selvedge) top / 100% 2px no-repeat,
+    var(--selvedge) bottom / 100% 2px no-repeat,
+    repeating-linear-gradient(#ffffff08 0 1px, #0000 1px 3px),
+    repeating-linear-gradient(90deg, #00000014 0 1px, #0000 1px 3px),
+    #222f80;
+  color: var(--wax);
+  cursor: pointer;
+  animation: soak 0.9s ease-out;
+}
+
+li:nth-child(even) .panel { background-color: #1c276e }
+.panel:enabled:hover { filter: brightness(1.18) }
+
+.stamp { width: min(100%, 96px); animation: stamp 0.55s cubic-bezier(0.3, 0, 0.3, 1.3) }
+.count { font: 600 0.95rem/1.2 var(--font-heading); color: var(--butter) }
+
+.charms { display: grid; grid-template-columns: repeat(3, 1fr); width: min(100%, 84px); font-size: 17px }
+.charms > span { display: flex; align-items: center; justify-content: center; height: 19px; border-radius: 5px }
+.held { background: var(--night); box-shadow: 0 0 0 1.5px var(--saffron) }
+
+.blank { display: grid; justify-items: center; align-content: start; padding-top: 26px }
+.blank::before {
+  content: "";
+  width: min(70%, 62px);
+  aspect-ratio: 1;
+  border: 2px dotted #fbf0d944;
+  border-radius: 50%;
+  background: radial-gradient(circle, #fbf0d9aa 1.5px, #0000 2.5px);
+}
+
+@keyframes soak {
+  from { clip-path: circle(0% at 50% 35%) }
+  to { clip-path: circle(100% at 50% 35%) }
+}
+
+@keyframes stamp {
+  from { transform: scale(1.9) rotate(-25deg); opacity: 0 }
+}

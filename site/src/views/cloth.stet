@@ -1,0 +1,37 @@
+// The cloth of clues in the sky, with a blank for each trial that the tea is still warm enough for.
+import ../art/medallion { Medallion }
+import ../art/sections { CharmIcon }
+import ../game
+import ../rules/horns { Horn, Kind }
+import ../rules/morning { Clue }
+import ../words
+
+pub view Cloth() {
+  <ol class="cloth" aria-label="The cloth of clues">
+    for i, clue in game.morning.clues key i { <li><Panel clue={clue}/></li> }
+    for blank in 0..game.morning.trials_left() { <li class="blank" aria-hidden="true"></li> }
+  </ol>
+}
+
+view Panel(clue: Clue) {
+  <button
+    class="panel plain"
+    aria-label="{words.pair(clue.pair)}: {words.rings(clue.rings)}"
+    data-tip="Lay these two horns out again"
+    on.click={game.lay_out(clue.pair)}
+  >
+    <span class="stamp"><Medallion clue={clue}/></span>
+    <strong class="count">{words.rings(clue.rings)}</strong>
+    <Charms horn={clue.pair.upper}/>
+    <Charms horn={clue.pair.lower}/>
+  </button>
+}
+
+view Charms(horn: Horn) {
+  <span class="charms">
+    for kind in Kind.all {
+      section = horn.section(kind)
+      <span class.held={game.held == section}><CharmIcon charm={section.charm}/></span>
+    }
+  </span>
+}
