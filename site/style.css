@@ -2,6 +2,9 @@
 
 @palette { color: #f2a61f }
 
+/* How far the night has turned to day. It's declared so that a change in it can be gradual. */
+@property --dawn { syntax: "<percentage>"; inherits: true; initial-value: 0% }
+
 :root {
   --night: #0d1238;
   --indigo: #1b2566;

@@ -1,12 +1,26 @@
 import widgets/tooltips
+import ./game
 import ./views/cloth { Cloth }
 import ./views/mats { Mats }
+import ./views/scene { Scene }
+
+// The sky pales with each trial, but keeps most of its color for the sunrise.
+live dawn_percent = if game.morning.is_over {
+  100
+} else {
+  60 * game.morning.clues.size / game.morning.lesson.trials
+}
 
 view Page() {
-  <main class="dark">
-    <h1>"Ripples in the Teacher’s Tea"</h1>
-    <Cloth/>
-    <Mats/>
+  <main class="dark" style.--dawn="{@dawn_percent}%">
+    <div class="sky">
+      <h1>"Ripples in the Teacher’s Tea"</h1>
+      <Cloth/>
+    </div>
+    <Scene/>
+    <div class="workplace">
+      <Mats/>
+    </div>
     <tooltips.Tooltips/>
   </main>
 }
