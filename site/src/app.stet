@@ -8,7 +8,7 @@ import ./views/scene { Scene }
 live dawn_percent = if game.morning.is_over {
   100
 } else {
-  60 * game.morning.clues.size / game.morning.lesson.trials
+  60 * game.stamped.size / game.morning.lesson.trials
 }
 
 view Page() {

@@ -1,5 +1,5 @@
 // Steps and questions that the page tests share.
-import test_tabs { BrowserTab, css, open_tab }
+import test_tabs { BrowserTab, css, open_tab, wait }
 
 // The long sections here are the sun and moon mouths (+1), the moon and drop middles (+2), and the
 // moon and leaf bells (+3). So the horns begin as sun 1, moon 6, leaf 3 and drop 2.
@@ -10,7 +10,10 @@ pub fn swap(tab: BrowserTab, kind: Str, first: Str, second: Str) {
   tab.click("{second} {kind}")
 }
 
-pub fn sound(tab: BrowserTab, pair: Int) { tab.click("Sound pair {pair}") }
+pub fn sound(tab: BrowserTab, pair: Int) {
+  tab.click("Sound pair {pair}")
+  wait(3s)
+}
 
 // The charms on a mat, from the upper horn's mouth to the lower horn's bell.
 pub fn charms_on(tab: BrowserTab, pair: Int) -> Text {

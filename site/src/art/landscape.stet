@@ -1,4 +1,5 @@
-// The valley and the roof. The scene is 960 by 250, and these run past its sides to fill any window.
+// The valley and the roof. The scene is 960 by 250, and these run past its sides to fill any
+// window.
 import random
 
 const west = -1600
@@ -32,7 +33,10 @@ pub view Valley(is_sunrise: Bool) {
 view Mountain(peak: Peak) {
   <g transform="translate({peak.x} {peak.y}) scale({F64(peak.spread) / 100.0} {F64(175 - peak.y) / 100.0})">
     <path class="rock" d="M0 0L13 15L21 17L38 40L100 100H-100L-44 42L-33 36L-15 11Z"/>
-    <path class="snow" d="M0 0L13 15L21 17L38 40L23 32L21 46L8 33L-2 48L-12 31L-23 42L-24 30L-33 36L-15 11Z"/>
+    <path
+      class="snow"
+      d="M0 0L13 15L21 17L38 40L23 32L21 46L8 33L-2 48L-12 31L-23 42L-24 30L-33 36L-15 11Z"
+    />
     <path class="lee" d="M0 0L-4 20L5 36L-7 60L4 100H-100L-44 42L-33 36L-15 11Z"/>
   </g>
 }
@@ -55,7 +59,14 @@ pub view PrayerFlags() {
     // Each flag hangs from a point on the cord's curve.
     along = F64(i) / 21.0
     <g transform="translate({34.0 - 400.0 * along} {14.0 + along * (252.0 - 108.0 * along)}) skewY({-32.0 + 26.0 * along})">
-      <rect class="flag" x="-7" width="14" height="18" fill={flag_colors[i % 5]} style.animation-delay="{i * -230}ms"/>
+      <rect
+        class="flag"
+        x="-7"
+        width="14"
+        height="18"
+        fill={flag_colors[i % 5]}
+        style.animation-delay="{i * -230}ms"
+      />
     </g>
   }
 }
@@ -64,7 +75,10 @@ pub view PrayerFlags() {
 pub view Censer() {
   <g transform="translate(22 216)">
     <path class="smoke" d="M0-84q-12-16 0-30t-4-34"/>
-    <path class="whitewash" d="M-24 0V-16H-19Q-28-52-7-62V-76H-10V-81H10V-76H7V-62Q28-52 19-16H24V0Z"/>
+    <path
+      class="whitewash"
+      d="M-24 0V-16H-19Q-28-52-7-62V-76H-10V-81H10V-76H7V-62Q28-52 19-16H24V0Z"
+    />
     <path class="hearth" d="M-9-20V-32a9 9 0 0 1 18 0V-20Z"/>
     <path class="finial" d="M-6-20q-2-7 3-10q0 4 2 4q0-6 3-9q7 9 4 15Z"/>
   </g>

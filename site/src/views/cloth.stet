@@ -8,8 +8,8 @@ import ../words
 
 pub view Cloth() {
   <ol class="cloth" aria-label="The cloth of clues">
-    for i, clue in game.morning.clues key i { <li><Panel clue={clue}/></li> }
-    for blank in 0..game.morning.trials_left() { <li class="blank" aria-hidden="true"></li> }
+    for i, clue in game.stamped key i { <li><Panel clue={clue}/></li> }
+    for blank in 0..game.warmth { <li class="blank" aria-hidden="true"></li> }
   </ol>
 }
 

@@ -12,7 +12,7 @@ pub view Mats() {
 }
 
 view Mat(mat: Int, pair: Pair) {
-  live heard = rings_heard(game.morning.clues, pair)
+  live heard = rings_heard(game.stamped, pair)
 
   <section class="mat" class.agreed={@heard == 0} aria-label="Pair {mat + 1}">
     <HornRow horn={pair.upper}/>
@@ -21,7 +21,7 @@ view Mat(mat: Int, pair: Pair) {
       <p class="heard">
         if @heard is some(count) { {words.rings(count)} } else { "not yet heard" }
       </p>
-      <button class="primary" disabled={game.morning.trials_left() == 0} on.click={game.sound(mat)}>
+      <button class="primary" aria-disabled={not game.can_sound} on.click={game.sound(mat)}>
         "Sound pair {mat + 1}"
       </button>
     </footer>
