@@ -10,7 +10,7 @@
 .whitewash { fill: color-mix(in oklab, #b4b5d8, #fff6e6 var(--dawn)) }
 .frieze { fill: color-mix(in oklab, #421a35, #75262c var(--dawn)) }
 .beam-ends { stroke: #e6dccf; stroke-width: 6; stroke-linecap: round; stroke-dasharray: 0 17; opacity: 0.75 }
-.coping { fill: #262347 }
+.coping { fill: color-mix(in oklab, #8d8bb5, #d9c0ab var(--dawn)) }
 .floor { fill: color-mix(in oklab, #39345f, #87666a var(--dawn)) }
 
 .pole { stroke: #3a2430; stroke-width: 3.5 }

@@ -46,7 +46,7 @@ pub view Parapet() {
   <rect class="frieze" x={west} y="164" width={east - west} height="17"/>
   <path class="beam-ends" d="M{west} 172.5H{east}"/>
   <rect class="coping" x={west} y="158" width={east - west} height="6"/>
-  <rect class="floor" x={west} y="205" width={east - west} height="47"/>
+  <rect class="floor" x={west} y="205" width={east - west} height="45"/>
 }
 
 const flag_colors: List<Literal> = ["#4a78cf", "#e8e4da", "#c8443c", "#4b9d68", "#ecb732"]

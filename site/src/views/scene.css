@@ -4,9 +4,25 @@
   justify-content: center;
   align-items: end;
   padding-top: 6px;
-  overflow: clip;
+  overflow-x: clip;
+  pointer-events: none;
   background: linear-gradient(var(--mid-sky), var(--horizon) 62%);
 }
 
 /* The picture takes the height that the cloth and the mats leave. */
 .roof { width: min(78vw, max(700px, (100vh - 570px) * 3.84)); height: auto; overflow: visible }
+
+figure { position: relative; width: min(19vw, max(150px, (100vh - 570px) * 0.8)); margin: 0 0 6px 8px }
+
+.warmth {
+  position: relative;
+  left: 50%;
+  width: max-content;
+  margin-top: 5px;
+  padding: 1px 12px;
+  translate: -50%;
+  border-radius: 1em;
+  background: #0d1238dd;
+  color: var(--butter);
+  font: 1rem/1.5 var(--font-heading);
+}

@@ -1,5 +1,5 @@
 import test_tabs { css, wait }
-import ../helpers { open_twins, swap }
+import ../helpers { open_twins, sound, swap }
 
 with test_tabs
 
@@ -24,4 +24,34 @@ test "pressing and swapping while the monks play doesn't change what they're pla
   expect tab.texts(css(".panel .count")) == ["1 ring"]
   expect tab.count(css(".player [data-charm=leaf]")) == 3
   expect tab.count(css(".player [data-charm=drop]")) == 3
+}
+
+test "the bowl has a ring for each finger, and the teacher smiles only when it's still" {
+  tab = open_twins()
+  expect (tab.count(css(".ripple")), tab.count(css(".grin"))) == (0, 0)
+  sound(tab, 1)
+  expect (tab.count(css(".ripple")), tab.count(css(".grin"))) == (5, 0)
+  expect tab.name_of(css(".bowl")) == "The tea: 5 rings"
+  swap(tab, "bell", "sun", "leaf")
+  swap(tab, "middle", "sun", "drop")
+  sound(tab, 1)
+  expect (tab.count(css(".ripple")), tab.count(css(".grin"))) == (0, 1)
+  expect tab.name_of(css(".bowl")) == "The tea: still"
+}
+
+test "the tea cools with each trial, and not while the player thinks" {
+  tab = open_twins()
+  wait(1h)
+  expect tab.texts(css(".warmth")) == ["Warm for 8 trials"]
+  sound(tab, 1)
+  for kind in ["mouth", "middle", "bell"] {
+    sound(tab, 2)
+    swap(tab, kind, "sun", "leaf")
+    sound(tab, 1)
+  }
+
+  expect tab.texts(css(".warmth")) == ["Warm for 1 trial"]
+  sound(tab, 2)
+  expect tab.texts(css(".warmth")) == ["The tea is cold"]
+  expect tab.is_disabled("Sound pair 1")
 }
