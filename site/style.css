@@ -16,6 +16,14 @@
   --maroon: #86222f;
   --deep-maroon: #5c1624;
   --floor: #191736;
+  --background: #191736;
+  --card: #232555;
+  --popover: #1f2254;
+  --muted: #2c3070;
+  --accent: #343a80;
+  --border: #444a8c;
+  --foreground: #fbf0d9;
+  --muted-foreground: #c3c8ea;
   --radius: 10px;
   --font-heading: "Iowan Old Style", "Palatino Linotype", Palatino, Georgia, "Liberation Serif", serif;
 }

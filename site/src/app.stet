@@ -1,6 +1,8 @@
+import widgets/dialog
 import widgets/tooltips
 import ./game
 import ./views/cloth { Cloth }
+import ./views/counsel { Counsel, Measures }
 import ./views/mats { Mats }
 import ./views/scene { Scene }
 
@@ -19,8 +21,11 @@ view Page() {
     </div>
     <Scene/>
     <div class="workplace">
+      <Counsel/>
       <Mats/>
+      <Measures/>
     </div>
+    <dialog.ConfirmDialog/>
     <tooltips.Tooltips/>
   </main>
 }

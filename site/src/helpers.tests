@@ -28,3 +28,18 @@ pub fn charms_on(tab: BrowserTab, pair: Int) -> Text {
 
   charms.join(" ")
 }
+
+// Ends the morning without having heard every pair agree.
+pub fn risk_sunrise(tab: BrowserTab) {
+  tab.click("Greet the sunrise")
+  tab.click("Blow the horns")
+  wait(10s)
+}
+
+// Makes the horns of `open_twins` 6 and 6, and 0 and 0.
+pub fn match_twins(tab: BrowserTab) {
+  swap(tab, "bell", "sun", "leaf")
+  swap(tab, "middle", "sun", "drop")
+}
+
+pub fn said(tab: BrowserTab) -> Text { tab.texts(css(".words p")).join(" ") }

@@ -8,3 +8,5 @@ pub fn rings(count: Int) -> Text {
 fn horn(of: Horn) -> Text { Kind.all.map(kind => of.charm(kind).name).join("-") }
 
 pub fn pair(of: Pair) -> Text { "{horn(of.upper)} with {horn(of.lower)}" }
+
+pub fn fingers(count: Int) -> Text { count.with_noun("finger", "fingers") }

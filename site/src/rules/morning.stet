@@ -86,3 +86,13 @@ pub fn Morning.revealed(self) -> Muddle? {
 
   if @is_over { @muddle } else { none }
 }
+
+// At sunrise the monks blow each pair in turn, and stop at the first that disagrees.
+pub fn Morning.sunrise_call(self) -> List<Clue> {
+  claim @is_over or result.is_empty()
+
+  if not @is_over { return [] }
+  var call = @roof.pairs().map(pair => Clue { pair, rings: @muddle.rings(pair) })
+  if call.find_where(clue => clue.rings > 0) is some(sour) { call.truncate(sour + 1) }
+  call
+}

@@ -17,7 +17,8 @@ view Panel(clue: Clue) {
   <button
     class="panel plain"
     aria-label="{words.pair(clue.pair)}: {words.rings(clue.rings)}"
-    data-tip="Lay these two horns out again"
+    data-tip={if not game.morning.is_over { "Lay these two horns out again" }}
+    disabled={game.morning.is_over}
     on.click={game.lay_out(clue.pair)}
   >
     <span class="stamp"><Medallion clue={clue}/></span>

@@ -12,7 +12,7 @@ pub view Mats() {
 }
 
 view Mat(mat: Int, pair: Pair) {
-  live heard = rings_heard(game.stamped, pair)
+  live heard = game.revealed?.rings(pair) else rings_heard(game.stamped, pair)
 
   <section class="mat" class.agreed={@heard == 0} aria-label="Pair {mat + 1}">
     <HornRow horn={pair.upper}/>
@@ -40,6 +40,7 @@ view Piece(section: Section) {
     class.fits={game.held?.kind == section.kind}
     aria-label={section.name()}
     aria-pressed={game.held == section}
+    disabled={game.morning.is_over}
     on.click={game.pick(section)}
   >
     // A new key replays the animation of the section being set down.

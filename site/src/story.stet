@@ -1,0 +1,43 @@
+// What's said and done on the roof, as the morning goes on.
+import ./game
+import ./rules/lessons { Lesson }
+import ./words
+
+pub live line: Text = match game.stance {
+  :drawing_out => "Tashi and Norbu draw the horns out, and seat each joint with a quarter turn."
+  :blowing => "They take one breath together, and hold the note dead level."
+  :resting => if game.morning.is_over { @ending } else { @remark }
+}
+
+live ending: Text = if game.morning.is_won() {
+  "Every pair speaks with one voice, and the call carries down the valley. He smiles, and drinks his tea{if game.warmth > 0 { " while it’s still warm" } else { ", cold as it is" }}."
+} else {
+  "The note wavers, and Tashi lips it into tune, as he has on other mornings. “No harm done. It’s light enough to measure them now, so look where the lengths were.”"
+}
+
+live remark: Text = if game.all_agree {
+  "The tea lay still for every pair, and he smiles. “There. Now we can greet the sunrise.”"
+} else if game.warmth == 0 {
+  "“The butter has set, and the tea will say no more. Read the cloth, lay the horns as you think best, and we’ll greet the sunrise.”"
+} else if game.trial is some(trial) and not trial.is_new {
+  "“The same two horns, so the same answer: {words.rings(trial.clue.rings)}. That one cost us no tea.”"
+} else if game.stamped.last() is some(clue) {
+  "“{reading(clue.rings)}”{if game.stamped.size == 1 { " Pick two sections of one kind to swap them." } else { "" }}"
+} else {
+  "“{opening(game.morning.lesson)}”"
+}
+
+fn reading(rings: Int) -> Text {
+  if rings == 0 {
+    return "Still as a lake. Those two agree, but so must the horns that are left."
+  }
+
+  "{words.rings(rings)}, so one horn is {words.fingers(rings)} longer. Which one, the tea won’t say."
+}
+
+table opening(lesson: Lesson) -> Str {
+  :first     => "You polished them beautifully, and now nobody knows which piece goes where. My ears are gone, but my tea hears well. Sound the pair, and we’ll count the rings."
+  :twins     => "Four horns today, and each needs a partner of its own length. Change one thing at a time, and watch what the rings do."
+  :festival  => "Six horns for the festival. They can’t all be twins, so remember that a long mouth and a long middle make up for a long bell."
+  :heirlooms => "These were my own teacher’s, and have been mended so often that hardly two pieces are alike. Read the smith’s measures first."
+}

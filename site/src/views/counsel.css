@@ -1,0 +1,21 @@
+.counsel {
+  display: flex;
+  flex-wrap: wrap;
+  align-items: center;
+  justify-content: center;
+  gap: 8px 24px;
+  width: min(100%, 1120px);
+  min-height: 54px;
+  margin: 0 auto;
+  outline: none;
+}
+
+.words { flex: 1 1 420px; font: 1.15rem/1.35 var(--font-heading) }
+.words p { display: inline }
+h2 { display: inline; margin-right: 0.4em; font: inherit; font-weight: 700; color: var(--saffron) }
+.answers { display: flex; flex-wrap: wrap; justify-content: center; gap: 8px }
+
+.measures { display: flex; flex-wrap: wrap; justify-content: center; gap: 4px 18px; color: var(--mist); font-size: 0.875rem }
+.kind { white-space: nowrap }
+.kind b { color: var(--wax); font-weight: 600 }
+.kind i { padding: 1px 5px; border-radius: 5px; background: #ffffff14; color: var(--butter); font-style: normal }

@@ -1,0 +1,64 @@
+// The teacher's words, the buttons that answer them, and the smith's measures.
+import icons { Icon }
+import widgets/dialog
+import ../game
+import ../rules/horns { Kind }
+import ../story
+
+pub view Counsel() {
+  <div class="counsel" tabindex="-1">
+    <div class="words" role="status">
+      if game.revealed is not none { <Verdict/> }
+      <p>{story.line}</p>
+    </div>
+    <div class="answers">
+      if not game.morning.is_over {
+        <button
+          class.primary={game.all_agree or game.warmth == 0}
+          aria-disabled={game.stance != :resting}
+          on.click={call_sunrise()}
+        >
+          <Icon name={icons.sunrise}/>"Greet the sunrise"
+        </button>
+      }
+    </div>
+  </div>
+}
+
+view Verdict() {
+  <h2>
+    if game.morning.is_won() {
+      "Matched in {game.stamped.size.with_noun("trial", "trials")}."
+    } else {
+      "Not this morning."
+    }
+  </h2>
+}
+
+action call_sunrise() {
+  skip if running
+
+  if not game.all_agree {
+    is_sure = await dialog.confirm(
+      "Greet the sunrise with these horns?",
+      detail: "You haven’t heard every pair agree. If they all match you still win, but the morning ends either way.",
+      accept: "Blow the horns",
+      decline: "Not yet",
+    )
+    if not is_sure { return }
+  }
+
+  game.greet_sunrise()
+}
+
+pub view Measures() {
+  <div class="measures">
+    <span>"The smith’s measures, in extra fingers of length:"</span>
+    for kind in Kind.all {
+      <span class="kind">
+        <b>{kind.plural}</b>
+        for i, fingers in game.morning.lesson.measures(kind) key i { " " <i>"+{fingers}"</i> }
+      </span>
+    }
+  </div>
+}

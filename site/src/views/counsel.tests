@@ -1,0 +1,56 @@
+import test_tabs { css, wait }
+import ../helpers { match_twins, open_twins, risk_sunrise, said, sound, swap }
+
+with test_tabs
+
+test "when every pair has been heard to agree, the sunrise is won without a question" {
+  tab = open_twins()
+  match_twins(tab)
+  sound(tab, 1)
+  expect said(tab).contains("so must the horns that are left")
+  sound(tab, 2)
+  expect said(tab).contains("Now we can greet the sunrise")
+  tab.click("Greet the sunrise")
+  wait(3s)
+  expect tab.count(css(".words h2")) == 0
+  wait(2s)
+  expect tab.texts(css(".words h2")) == ["Matched in 2 trials."]
+  expect tab.count(css(".grin")) == 1 and tab.count(css(".sun.risen")) == 1
+  expect tab.is_disabled("sun mouth")
+}
+
+test "another arrangement wins too, though it was never sounded and has no twins in it" {
+  tab = open_twins()
+
+  // In each pair, a long mouth and a long middle stand against a long bell.
+  swap(tab, "mouth", "moon", "drop")
+  swap(tab, "middle", "sun", "moon")
+  risk_sunrise(tab)
+  expect tab.texts(css(".words h2")) == ["Matched in 0 trials."]
+}
+
+test "one matched pair out of two isn't enough" {
+  tab = open_twins()
+  swap(tab, "mouth", "moon", "leaf")
+  swap(tab, "middle", "sun", "moon")
+  risk_sunrise(tab)
+  expect tab.texts(css(".words h2")) == ["Not this morning."]
+  expect tab.texts(css(".heard")) == ["still", "2 rings"]
+  expect (tab.count(css(".ripple")), tab.count(css(".grin"))) == (2, 0)
+}
+
+test "the player can think better of the sunrise" {
+  tab = open_twins()
+  tab.click("Greet the sunrise")
+  tab.click("Not yet")
+  sound(tab, 1)
+  expect said(tab).starts_with("“5 rings, so one horn is 5 fingers longer.")
+  sound(tab, 1)
+  expect said(tab).contains("the same answer: 5 rings")
+  expect tab.texts(css(".warmth")) == ["Warm for 7 trials"]
+}
+
+test "the smith's measures are on show" {
+  expect open_twins().texts(css(".kind"))
+    == ["mouths +0 +0 +1 +1", "middles +0 +0 +2 +2", "bells +0 +0 +3 +3"]
+}
