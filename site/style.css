@@ -33,7 +33,9 @@ body {
   color: var(--wax);
 }
 
-button.primary {
+dialog h2 { font-size: 1.5rem; color: var(--butter) }
+
+:is(button, .button).primary {
   background: var(--saffron);
   color: var(--night);
   font-weight: 600;

@@ -3,6 +3,7 @@ import widgets/tooltips
 import ./game
 import ./views/cloth { Cloth }
 import ./views/counsel { Counsel, Measures }
+import ./views/header { Header }
 import ./views/mats { Mats }
 import ./views/scene { Scene }
 
@@ -16,7 +17,7 @@ live dawn_percent = if game.morning.is_over {
 view Page() {
   <main class="dark" style.--dawn="{@dawn_percent}%">
     <div class="sky">
-      <h1>"Ripples in the Teacher’s Tea"</h1>
+      <Header/>
       <Cloth/>
     </div>
     <Scene/>

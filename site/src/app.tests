@@ -1,5 +1,5 @@
-import test_tabs { css }
-import ./helpers { open_twins, sound }
+import test_tabs { css, open_tab, wait }
+import ./helpers { charms_on, match_twins, open_twins, risk_sunrise, sound, swap }
 
 with test_tabs
 
@@ -9,4 +9,91 @@ test "the sky pales with each trial" {
   sound(tab, 1)
   sound(tab, 2)
   expect tab.attribute(css("main"), "style") == "--dawn: 15%;"
+}
+
+test "a newcomer gets the first lesson, and so does an address that names no morning" {
+  tab = open_tab(
+    each("/", "/?lesson=drums&morning=2", "/?lesson=twins&morning=0", "/?lesson=twins&morning=x")
+  )
+  expect tab.texts(css(".which")) == ["First lesson · morning 1"]
+  expect tab.address() == "/?lesson=first&morning=1"
+}
+
+test "a morning is kept, and leaving in the middle of a note doesn't take the trial back" {
+  tab = open_twins()
+  swap(tab, "bell", "sun", "leaf")
+  tab.click("Sound pair 1")
+  tab.visit("/")
+  expect charms_on(tab, 1) == "sun sun leaf moon moon moon"
+  expect tab.texts(css(".panel .count")) == ["2 rings"]
+  expect tab.texts(css(".warmth")) == ["Warm for 7 trials"]
+}
+
+test "a win is kept and counted, and leads on to other mornings" {
+  tab = open_twins()
+  match_twins(tab)
+  risk_sunrise(tab)
+  tab.reload()
+  expect tab.count(css(".grin")) == 1
+  tab.click("Another morning")
+  expect tab.texts(css(".which")) == ["Two pairs · morning 2"]
+  expect tab.count(css(".grin")) == 0
+  tab.back()
+  tab.click("Next: The festival")
+  expect tab.count(css(".mat")) == 3
+  tab.click(css(".which"))
+  expect tab.texts(css(".wins")) == ["1 matched"]
+  expect tab.count(css(".lesson:nth-child(2) .wins")) == 1
+}
+
+test "changing mornings in the middle of a note carries nothing over" {
+  tab = open_twins()
+  tab.click("Sound pair 2")
+  tab.click("drop bell")
+  tab.click(css(".which"))
+  tab.click(css(".lesson:nth-child(1)"))
+  wait(1s)
+  expect tab.count(css(".ripple, .panel, .fits, .player.blowing")) == 0
+  sound(tab, 1)
+  expect tab.texts(css(".panel .count")) == ["2 rings"]
+}
+
+test "the question about one morning's sunrise doesn't follow the player to another" {
+  tab = open_twins()
+  tab.click(css(".which"))
+  tab.type("Morning number", "77")
+  tab.click("Go")
+  expect tab.address() == "/?lesson=twins&morning=77"
+  tab.click("Greet the sunrise")
+  expect tab.is_visible("Blow the horns")
+  tab.back()
+  expect not tab.is_visible("Blow the horns")
+  expect tab.is_enabled("Sound pair 1")
+}
+
+test "two tabs on one morning share one bowl of tea" {
+  (first, second) = (open_twins(), open_twins())
+  first.click("Sound pair 1")
+  second.click("Sound pair 2")
+  wait(3s)
+  for tab in [first, second] {
+    expect tab.texts(css(".panel .count")) == ["5 rings", "1 ring"]
+  }
+}
+
+test "two tabs on different mornings keep to their own" {
+  (first, second) = (open_tab("/"), open_twins())
+  first.click("Sound pair 1")
+  sound(second, 1)
+  expect first.texts(css(".panel .count")) == ["2 rings"]
+  expect second.texts(css(".panel .count")) == ["5 rings"]
+}
+
+test "the game can be played when the diary is damaged and nothing can be saved" {
+  tab = open_twins()
+  tab.store(:local, "diary", "not a diary")
+  tab.set_storage_full(true)
+  match_twins(tab)
+  sound(tab, 1)
+  expect tab.texts(css(".panel .count")) == ["still"]
 }

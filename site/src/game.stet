@@ -1,5 +1,9 @@
 // The morning that's being played, and what the player can do in it.
+import router
+import storage
+import ./address
 import ./art/monks { Stance }
+import ./rules/diary { Diary, MorningId, Move, replay }
 import ./rules/horns { Muddle, Pair, Section }
 import ./rules/morning { Clue, Morning, rings_heard }
 
@@ -9,7 +13,11 @@ const blowing_time = 1500ms
 // `is_new` says that the horns earn a medallion, because they hadn't been heard before.
 pub data Trial { clue: Clue, is_new: Bool }
 
-pub var morning = Morning(:twins, 1)
+live saved = storage.slot("diary", Diary {}, on.outside_change: settle())
+pub live diary: Diary = @saved.value
+pub live id: MorningId = address.current() else @diary.latest()
+live dealt = Morning(@id.lesson, @id.number)
+pub live morning: Morning = replay(@dealt, @diary.entry(@id).moves)
 
 // What the monks took up last, and what they're doing with it.
 pub var trial: Trial? = none
@@ -32,9 +40,30 @@ pub live warmth = @morning.lesson.trials - @stamped.size
 pub live can_sound = @stance == :resting and @warmth > 0 and not @morning.is_over
 pub live all_agree = @morning.roof.pairs().all(pair => rings_heard(@stamped, pair) == 0)
 
+// Once the address names the morning, playing another in a second tab can't take this one away.
+task open_morning {
+  restart on @id
+
+  settle()
+  if address.current() is none { router.replace(address.of(@id)) }
+}
+
+// Drops whatever was going on, because it belonged to a morning that has changed.
+fn settle() {
+  perform.stop()
+  @trial = none
+  @stance = :resting
+  @held = none
+}
+
+fn make(move: Move) {
+  today = @id
+  @saved.change(it => it.write(today, entry => entry.moves.push(move)))
+}
+
 pub fn pick(section: Section) {
   if @held is some(first) and first.kind == section.kind {
-    @morning.swap(section.kind, first.charm, section.charm)
+    if first != section { make(:swap(section.kind, first.charm, section.charm)) }
     @held = none
   } else {
     @held = section
@@ -43,21 +72,23 @@ pub fn pick(section: Section) {
 
 pub fn lay_out(pair: Pair) {
   @held = none
-  @morning.lay_out(pair)
+  make(:lay_out(pair))
 }
 
 pub fn sound(mat: Int) {
   if not @can_sound { return }
   pair = @morning.roof.pair(mat)
   is_new = rings_heard(@morning.clues, pair) is none
-  @morning.sound(mat)
+  make(:sound(mat))
   rings = rings_heard(@morning.clues, pair) else return
   perform([Clue { pair, rings }], is_new)
 }
 
 pub fn greet_sunrise() {
   if @morning.is_over { return }
-  @morning.greet_sunrise()
+  make(:greet_sunrise)
+  today = @id
+  if @morning.is_won() { @saved.change(it => it.record_win(today)) }
   perform(@morning.sunrise_call(), false)
 }
 

@@ -3,7 +3,9 @@ import test_tabs { BrowserTab, css, open_tab, wait }
 
 // The long sections here are the sun and moon mouths (+1), the moon and drop middles (+2), and the
 // moon and leaf bells (+3). So the horns begin as sun 1, moon 6, leaf 3 and drop 2.
-pub fn open_twins(browser: Str = "tab") -> BrowserTab { open_tab("/", browser: browser) }
+pub fn open_twins(browser: Str = "tab") -> BrowserTab {
+  open_tab("/?lesson=twins&morning=1", browser: browser)
+}
 
 pub fn swap(tab: BrowserTab, kind: Str, first: Str, second: Str) {
   tab.click("{first} {kind}")

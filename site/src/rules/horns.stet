@@ -1,4 +1,5 @@
 // The sections, the horns that they make, and what the tea says about two horns.
+import json { Json }
 
 pub table Kind | plural: Str {
   mouth        | "mouths"
@@ -36,6 +37,12 @@ pub fn Horn.fitted(self, kind: Kind, charm: Charm) -> Horn {
 }
 
 pub data Pair { upper: Horn, lower: Horn }
+
+pub Kind is Json
+pub Charm is Json
+pub Section is Json
+pub Horn is Json
+pub Pair is Json
 
 pub fn Pair.flipped(self) -> Pair { Pair { upper: @lower, lower: @upper } }
 

@@ -5,11 +5,11 @@ import ./horns { Fingers, Kind, Lengths, Muddle }
 import ./roof { PairCount, Roof }
 
 // The tea stays warm for `trials` trials.
-pub table Lesson | title: Str         | pair_count: PairCount | trials: Size {
-  first          | "First lesson"     | 1                     | 3
-  twins          | "Two pairs"        | 2                     | 8
-  festival       | "Festival morning" | 3                     | 14
-  heirlooms      | "The old horns"    | 2                     | 12
+pub table Lesson | title: Str      | pair_count: PairCount | trials: Size {
+  first          | "First lesson"  | 1                     | 3
+  twins          | "Two pairs"     | 2                     | 8
+  festival       | "The festival"  | 3                     | 14
+  heirlooms      | "The old horns" | 2                     | 12
 }
 
 pub Lesson is Json

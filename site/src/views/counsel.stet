@@ -1,8 +1,10 @@
 // The teacher's words, the buttons that answer them, and the smith's measures.
 import icons { Icon }
 import widgets/dialog
+import ../address
 import ../game
 import ../rules/horns { Kind }
+import ../rules/lessons { Lesson }
 import ../story
 
 pub view Counsel() {
@@ -20,6 +22,8 @@ pub view Counsel() {
         >
           <Icon name={icons.sunrise}/>"Greet the sunrise"
         </button>
+      } else if game.revealed is not none {
+        <Onward/>
       }
     </div>
   </div>
@@ -33,6 +37,25 @@ view Verdict() {
       "Not this morning."
     }
   </h2>
+}
+
+view Onward() {
+  live harder: Lesson? = if game.morning.is_won() {
+    Lesson.all.get(Int(game.id.lesson) + 1)
+  } else {
+    none
+  }
+
+  <a
+    class="button"
+    class.primary={@harder is none}
+    href={address.of(game.diary.fresh(game.id.lesson))}
+  >
+    "Another morning"
+  </a>
+  if @harder is some(lesson) {
+    <a class="button primary" href={address.of(game.diary.next(lesson))}>"Next: {lesson.title}"</a>
+  }
 }
 
 action call_sunrise() {

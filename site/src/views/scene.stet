@@ -7,7 +7,7 @@ import ../game
 import ../words
 
 // The rings stay in the bowl until the next trial, so that they can be counted at leisure.
-live rings: Int? = if game.stance == :drawing_out { none } else { game.trial?.clue.rings }
+live rings: Int? = if game.stance == :drawing_out { none } else { game.last_blown?.rings }
 live heat = F64(game.warmth) / F64(game.morning.lesson.trials)
 
 pub view Scene() {
@@ -18,7 +18,7 @@ pub view Scene() {
 }
 
 view Rooftop() {
-  live horns = game.trial?.clue.pair else game.morning.roof.pair(0)
+  live horns = game.last_blown?.pair else game.morning.roof.pair(0)
   live is_smiling = @rings == 0
 
   <svg

@@ -1,0 +1,78 @@
+// What's kept between visits. It holds only moves, which are played again through the rules, so
+// nothing that's saved can put a false medallion in the sky.
+import json { Json }
+import ./horns { Charm, Kind, Pair }
+import ./lessons { Lesson }
+import ./morning { Morning }
+
+// A browser has little room, so older mornings' moves are forgotten. Their wins aren't.
+const mornings_kept = 100
+
+pub type MorningNumber = Int where it >= 1, "Mornings are numbered from 1."
+pub data MorningId { lesson: Lesson, number: MorningNumber }
+
+pub type Move =
+  | swap(kind: Kind, first: Charm, second: Charm)
+  | lay_out(Pair)
+  | sound(mat: Int)
+  | greet_sunrise
+
+pub data Entry { id: MorningId, moves: List<Move> = [] }
+
+// The entries run from the oldest to the one that was played last.
+pub data Diary { entries: List<Entry> = [], won: List<MorningId> = [] }
+
+pub MorningId is Json
+pub Move is Json
+pub Entry is Json
+pub Diary is Json
+
+pub fn replay(start: Morning, moves: [Move]) -> Morning {
+  var morning = start
+  for move in moves {
+    match move {
+      :swap(kind, first, second) => morning.swap(kind, first, second)
+      :lay_out(pair) => morning.lay_out(pair)
+      :sound(mat) => if 0 <= mat < morning.roof.pair_count() { morning.sound(mat) }
+      :greet_sunrise => morning.greet_sunrise()
+    }
+  }
+
+  morning
+}
+
+pub fn Diary.entry(self, id: MorningId) -> Entry {
+  @entries.first_where(entry => entry.id == id) else Entry { id }
+}
+
+pub fn Diary.write(edit self, id: MorningId, change: fn(edit Entry)) {
+  var entry = @entry(id)
+  change(edit entry)
+  @entries.retain(other => other.id != id)
+  @entries.push(entry)
+  if @entries.size > mornings_kept { _ = @entries.remove(0) }
+}
+
+pub fn Diary.record_win(edit self, id: MorningId) {
+  if not @won.has(id) { @won.push(id) }
+}
+
+pub fn Diary.wins(self, lesson: Lesson) -> Int { @won.count(id => id.lesson == lesson) }
+
+pub fn Diary.latest(self) -> MorningId {
+  @entries.last()?.id else MorningId { lesson: :first, number: 1 }
+}
+
+// The lesson's first morning that hasn't been played.
+pub fn Diary.fresh(self, lesson: Lesson) -> MorningId {
+  var id = MorningId { lesson, number: 1 }
+  while @won.has(id) or @entries.any(entry => entry.id == id) { id.number += 1 }
+  id
+}
+
+// Where a lesson was left off, or else a fresh morning of it.
+pub fn Diary.next(self, lesson: Lesson) -> MorningId {
+  @entries.last_where(
+    entry => entry.id.lesson == lesson and not entry.moves.has(:greet_sunrise)
+  )?.id else @fresh(lesson)
+}

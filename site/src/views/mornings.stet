@@ -1,0 +1,50 @@
+// The dialog for choosing a lesson, or a morning by its number.
+import router
+import widgets/dialog
+import ../address
+import ../game
+import ../rules/diary { MorningId, MorningNumber }
+import ../rules/lessons { Lesson }
+
+table summary(lesson: Lesson) -> Str {
+  :first     => "Two horns, to learn how the tea speaks."
+  :twins     => "Four horns, whose sections are each short or long."
+  :festival  => "Six horns, which can’t all be twins."
+  :heirlooms => "Four horns, with sections of many lengths."
+}
+
+pub view Mornings(on.close) {
+  var number: MorningNumber? = game.id.number
+
+  fn go_to(id: MorningId) {
+    router.push(address.of(id))
+    on.close()
+  }
+
+  <dialog.Dialog aria-label="Choose a morning" on.close={on.close()}>
+    <h2>"Choose a morning"</h2>
+    <div class="lessons">
+      for lesson in Lesson.all {
+        <LessonCard lesson={lesson} on.choose={go_to(game.diary.next(lesson))}/>
+      }
+    </div>
+    <form on.submit={if @number is some(chosen) { go_to(MorningId { ..game.id, number: chosen }) }}>
+      <label>"Morning number" <input inputmode="numeric" required value={edit @number}/></label>
+      <button>"Go"</button>
+      <button type="button" class="ghost" on.click={on.close()}>"Close"</button>
+    </form>
+    <p class="muted">
+      "A number deals the same muddle to everyone. To share this one, send the page’s address."
+    </p>
+  </dialog.Dialog>
+}
+
+view LessonCard(lesson: Lesson, on.choose) {
+  live wins = game.diary.wins(lesson)
+
+  <button class="lesson plain" aria-current={lesson == game.id.lesson} on.click={on.choose()}>
+    <strong>{lesson.title}</strong>
+    if @wins > 0 { <span class="wins">"{@wins} matched"</span> }
+    <small>"{summary(lesson)} Tea for {lesson.trials} trials."</small>
+  </button>
+}
