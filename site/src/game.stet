@@ -3,6 +3,7 @@ import router
 import storage
 import ./address
 import ./art/monks { Stance }
+import ./rules/chalk { Chalk }
 import ./rules/diary { Diary, MorningId, Move, replay }
 import ./rules/horns { Muddle, Pair, Section }
 import ./rules/morning { Clue, Morning, rings_heard }
@@ -18,6 +19,7 @@ pub live diary: Diary = @saved.value
 pub live id: MorningId = address.current() else @diary.latest()
 live dealt = Morning(@id.lesson, @id.number)
 pub live morning: Morning = replay(@dealt, @diary.entry(@id).moves)
+pub live chalk: Chalk = @diary.entry(@id).chalk
 
 // What the monks took up last, and what they're doing with it.
 pub var trial: Trial? = none
@@ -73,6 +75,11 @@ pub fn pick(section: Section) {
 pub fn lay_out(pair: Pair) {
   @held = none
   make(:lay_out(pair))
+}
+
+pub fn advance_chalk(section: Section) {
+  today = @id
+  @saved.change(it => it.write(today, entry => entry.chalk.advance(today.lesson, section)))
 }
 
 pub fn sound(mat: Int) {

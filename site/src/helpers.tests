@@ -22,8 +22,9 @@ pub fn charms_on(tab: BrowserTab, pair: Int) -> Text {
   var charms = List<Text>()
   for horn in 1..=2 {
     for place in 1..=3 {
-      name =
-        tab.name_of(css(".mat:nth-child({pair}) .horn:nth-child({horn}) .piece:nth-child({place})"))
+      name = tab.name_of(
+        css(".mat:nth-child({pair}) .horn:nth-child({horn}) > :nth-child({place}) .piece")
+      )
       charms.push(name.cut(' ').0)
     }
   }

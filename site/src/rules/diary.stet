@@ -1,6 +1,7 @@
 // What's kept between visits. It holds only moves, which are played again through the rules, so
 // nothing that's saved can put a false medallion in the sky.
 import json { Json }
+import ./chalk { Chalk }
 import ./horns { Charm, Kind, Pair }
 import ./lessons { Lesson }
 import ./morning { Morning }
@@ -17,7 +18,7 @@ pub type Move =
   | sound(mat: Int)
   | greet_sunrise
 
-pub data Entry { id: MorningId, moves: List<Move> = [] }
+pub data Entry { id: MorningId, moves: List<Move> = [], chalk: Chalk = Chalk {} }
 
 // The entries run from the oldest to the one that was played last.
 pub data Diary { entries: List<Entry> = [], won: List<MorningId> = [] }

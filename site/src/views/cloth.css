@@ -5,6 +5,7 @@ li { flex: 0 1 112px; min-width: 0; height: 172px; margin: 0 }
 .panel {
   --corner: var(--saffron) 0 3px, #0000 3.5px 6px, #5a6cc4 6.5px 8px, #0000 8.5px 11px, #5a6cc4 11.5px 12.5px, #0000 13px;
   --selvedge: repeating-linear-gradient(90deg, var(--saffron) 0 4px, #0000 4px 8px);
+  position: relative;
   display: flex;
   flex-direction: column;
   align-items: center;
@@ -38,7 +39,22 @@ li:nth-child(even) .panel { background-color: #1c276e }
 
 .charms { display: grid; grid-template-columns: repeat(3, 1fr); width: min(100%, 84px); font-size: 17px }
 .charms > span { display: flex; align-items: center; justify-content: center; height: 19px; border-radius: 5px }
+.charms small { color: var(--wax); font-size: 11px; line-height: 1 }
 .held { background: var(--night); box-shadow: 0 0 0 1.5px var(--saffron) }
+
+.tick {
+  position: absolute;
+  top: 6px;
+  right: 3px;
+  width: 20px;
+  border-radius: 50%;
+  background: #8fe0a3;
+  color: var(--night);
+  font: 700 13px/20px var(--font-sans);
+  text-align: center;
+}
+
+.tick.wrong { background: #ff9482 }
 
 .blank { display: grid; justify-items: center; align-content: start; padding-top: 26px }
 .blank::before {

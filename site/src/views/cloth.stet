@@ -13,10 +13,18 @@ pub view Cloth() {
   </ol>
 }
 
+table chalk_verdict(fits: Bool?) -> Str {
+  some(true)  => ", which fits your chalk"
+  some(false) => ", which doesn’t fit your chalk"
+  none        => ""
+}
+
 view Panel(clue: Clue) {
+  live fits_chalk = game.chalk.rings(clue.pair).map(rings => rings == clue.rings)
+
   <button
     class="panel plain"
-    aria-label="{words.pair(clue.pair)}: {words.rings(clue.rings)}"
+    aria-label="{words.pair(clue.pair)}: {words.rings(clue.rings)}{chalk_verdict(@fits_chalk)}"
     data-tip={if not game.morning.is_over { "Lay these two horns out again" }}
     disabled={game.morning.is_over}
     on.click={game.lay_out(clue.pair)}
@@ -25,6 +33,11 @@ view Panel(clue: Clue) {
     <strong class="count">{words.rings(clue.rings)}</strong>
     <Charms horn={clue.pair.upper}/>
     <Charms horn={clue.pair.lower}/>
+    if @fits_chalk is some(fits) {
+      <span class="tick" class.wrong={not fits}>
+        if fits { "✓" } else { "✗" }
+      </span>
+    }
   </button>
 }
 
@@ -32,7 +45,10 @@ view Charms(horn: Horn) {
   <span class="charms">
     for kind in Kind.all {
       section = horn.section(kind)
-      <span class.held={game.held == section}><CharmIcon charm={section.charm}/></span>
+      <span class.held={game.held == section}>
+        <CharmIcon charm={section.charm}/>
+        if game.chalk.fingers(section) is some(fingers) { <small>"{fingers}"</small> }
+      </span>
     }
   </span>
 }

@@ -4,6 +4,7 @@ import ../game
 import ../rules/horns { Horn, Kind, Pair, Section }
 import ../rules/morning { rings_heard }
 import ../words
+import ./chalk_marks { ChalkMark, Totals }
 
 pub view Mats() {
   <div class="mats">
@@ -18,9 +19,12 @@ view Mat(mat: Int, pair: Pair) {
     <HornRow horn={pair.upper}/>
     <HornRow horn={pair.lower}/>
     <footer>
-      <p class="heard">
-        if @heard is some(count) { {words.rings(count)} } else { "not yet heard" }
-      </p>
+      <div>
+        <p class="heard">
+          if @heard is some(count) { {words.rings(count)} } else { "not yet heard" }
+        </p>
+        <Totals pair={pair}/>
+      </div>
       <button class="primary" aria-disabled={not game.can_sound} on.click={game.sound(mat)}>
         "Sound pair {mat + 1}"
       </button>
@@ -30,7 +34,10 @@ view Mat(mat: Int, pair: Pair) {
 
 view HornRow(horn: Horn) {
   <div class="horn">
-    for kind in Kind.all { <Piece section={horn.section(kind)}/> }
+    for kind in Kind.all {
+      section = horn.section(kind)
+      <div><Piece section={section}/><ChalkMark section={section}/></div>
+    }
   </div>
 }
 
