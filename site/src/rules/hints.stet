@@ -1,0 +1,92 @@
+// The teacher's hints, from the gentlest to the plainest. He's never shown the true lengths, so he
+// can only say what the player could have worked out.
+import ./horns { Charm, Kind, Muddle, Pair }
+import ./insights { Fact, Share, facts, patterns }
+import ./lessons { Lesson }
+import ./morning { Clue }
+import ./reasoning { advise, possible }
+
+const patterns_told = 3
+
+// `pairs` has any horns that he points at.
+pub data Hint { words: Text, pairs: List<Pair> = [] }
+
+pub fn hints(lesson: Lesson, clues: [Clue]) -> List<Hint> {
+  muddles = possible(lesson.muddles(), clues)
+  latest = clues.last() else return [
+    Hint {
+      words: "Start anywhere. Then swap just two sections, sound the pair again, and see how the rings change.",
+    },
+    next_step(lesson, muddles, true),
+  ]
+
+  var found: List<Hint> = [Hint { words: describe_patterns(patterns(muddles, latest.pair)) }]
+  news = newest_facts(lesson, clues)
+  if not news.is_empty() {
+    found.push(Hint { words: "This much is certain. {news.map(describe_fact).join(" ")}" })
+  }
+
+  found.push(next_step(lesson, muddles, clues.size < lesson.trials))
+  found
+}
+
+fn describe_patterns(all: [List<Share>]) -> Text {
+  told = all[..min(all.size, patterns_told)].map(pattern => describe_pattern(pattern)).join("; or ")
+  if all.size == 1 { return "The last medallion can mean only one thing: {told}." }
+  "The last medallion could mean {told}{if all.size > patterns_told { "; and there are other ways" } else { "" }}."
+}
+
+fn describe_pattern(pattern: [Share]) -> Text {
+  if pattern.is_empty() { return "that each section lay beside its twin" }
+  var text = ""
+  for i, share in pattern {
+    if i > 0 {
+      text.add(if share.rings > 0 { ", plus " } else { ", less " })
+    }
+
+    text.add("{share.rings.abs()} from the {share.kind.plural}")
+  }
+
+  text
+}
+
+// At most one fact for each kind, which comes from the last clue if it can.
+fn newest_facts(lesson: Lesson, clues: [Clue]) -> List<Fact> {
+  (muddles, charms) = (lesson.muddles(), Charm.all[..2 * lesson.pair_count])
+  obvious = facts(muddles, charms)
+  earlier = facts(possible(muddles, clues[..clues.size - 1]), charms)
+  learned = facts(possible(muddles, clues), charms).filter(fact => not obvious.has(fact))
+  Kind.all.filter_map(
+    kind => learned.filter(fact => fact.kind == kind).min_by(fact => (earlier.has(fact), fact.gap))
+  )
+}
+
+fn describe_fact(fact: Fact) -> Text {
+  gap = if fact.gap == 0 {
+    "the same length"
+  } else {
+    "{fact.gap.with_noun("finger", "fingers")} apart"
+  }
+
+  "The {fact.first.name} and {fact.second.name} {fact.kind.plural} are {gap}."
+}
+
+fn next_step(lesson: Lesson, muddles: [Muddle], is_warm: Bool) -> Hint {
+  match advise(lesson, muddles) {
+    :finish(roof) => Hint {
+      words: "The cloth already holds all that you need. There’s a way to match every pair without another trial.",
+      pairs: roof.pairs(),
+    }
+    :sound(pair) if is_warm => Hint {
+      words: "These two horns would tell us a good deal.",
+      pairs: [pair],
+    }
+    :sound(_) => {
+      :finish(roof) = advise(lesson, muddles[..1]) else panic("one muddle leaves no doubt")
+      Hint {
+        words: "The cloth leaves room for doubt. I can show you a way that fits it, but that’s only a guess.",
+        pairs: roof.pairs(),
+      }
+    }
+  }
+}
