@@ -20,6 +20,7 @@
   --card: #232555;
   --popover: #1f2254;
   --muted: #2c3070;
+  --secondary: #2c3070;
   --accent: #343a80;
   --border: #444a8c;
   --foreground: #fbf0d9;

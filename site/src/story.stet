@@ -1,5 +1,6 @@
 // What's said and done on the roof, as the morning goes on.
 import ./game
+import ./hinting
 import ./rules/lessons { Lesson }
 import ./words
 
@@ -15,7 +16,9 @@ live ending: Text = if game.morning.is_won() {
   "The note wavers, and Tashi lips it into tune, as he has on other mornings. “No harm done. It’s light enough to measure them now, so look where the lengths were.”"
 }
 
-live remark: Text = if game.all_agree {
+live remark: Text = if hinting.shown is some(hint) {
+  "“{hint.words}”{if hinting.is_followed { " The horns lie ready." } else { "" }}"
+} else if game.all_agree {
   "The tea lay still for every pair, and he smiles. “There. Now we can greet the sunrise.”"
 } else if game.warmth == 0 {
   "“The butter has set, and the tea will say no more. Read the cloth, lay the horns as you think best, and we’ll greet the sunrise.”"

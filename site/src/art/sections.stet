@@ -59,7 +59,7 @@ pub view SectionShape(section: Section) {
       <Boss x={8.0} radius={14.0}/>
     }
   }
-  <g transform="translate({if section.kind == :bell { 42 } else { 56 }} 0)">
+  <g transform="translate({section_width / 2} 0)">
     <circle class="tag" r="11.5"/>
     <path d={outline(section.charm)} fill={color(section.charm)} transform="scale(0.8)"/>
   </g>

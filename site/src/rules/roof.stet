@@ -39,6 +39,8 @@ pub fn Roof.pair(self, mat: Int) -> Pair {
 
 pub fn Roof.pairs(self) -> List<Pair> { List.filled_by(@pair_count(), mat => @pair(mat)) }
 
+pub fn Roof.has(self, pair: Pair) -> Bool { @pairs().any(lying => lying.has_same_horns(pair)) }
+
 pub fn Roof.uses(self, charm: Charm) -> Bool { Int(charm) < @horns.size }
 
 pub fn Roof.is_matched(self, muddle: Muddle) -> Bool {

@@ -3,6 +3,7 @@ import icons { Icon }
 import widgets/dialog
 import ../address
 import ../game
+import ../hinting
 import ../rules/horns { Kind }
 import ../rules/lessons { Lesson }
 import ../story
@@ -15,6 +16,7 @@ pub view Counsel() {
     </div>
     <div class="answers">
       if not game.morning.is_over {
+        <HintButton/>
         <button
           class.primary={game.all_agree or game.warmth == 0}
           aria-disabled={game.stance != :resting}
@@ -27,6 +29,25 @@ pub view Counsel() {
       }
     </div>
   </div>
+}
+
+// This stays one button as its job changes, so that it keeps the keyboard's focus.
+view HintButton() {
+  live is_last = hinting.shown is not none and not hinting.has_more
+
+  <button
+    aria-disabled={game.stance != :resting or hinting.is_followed}
+    on.click={if @is_last { hinting.follow() } else { hinting.ask() }}
+  >
+    <Icon name={icons.message_circle}/>
+    if @is_last {
+      "Lay them out"
+    } else if hinting.has_more {
+      "Tell me more"
+    } else {
+      "Ask for a hint"
+    }
+  </button>
 }
 
 view Verdict() {

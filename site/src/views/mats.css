@@ -25,6 +25,7 @@ footer button { margin-left: auto; flex: none }
 .piece { display: block; width: 100%; padding: 0; border-radius: 10px; cursor: pointer }
 .piece:disabled { opacity: 1; cursor: default }
 .piece:enabled:hover { background: #ffffff12 }
+.piece.pointed { background: #8fe0a326; box-shadow: inset 0 0 0 1.5px #8fe0a3 }
 .piece.fits { background: #f4a81d1f; box-shadow: inset 0 0 0 1px #f4a81d88 }
 .piece[aria-pressed="true"] { background: #f4a81d44; box-shadow: inset 0 0 0 2px var(--saffron) }
 

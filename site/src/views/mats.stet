@@ -1,6 +1,7 @@
 // The mats on the roof, where the horns are fitted together.
 import ../art/sections { SectionShape, section_width }
 import ../game
+import ../hinting
 import ../rules/horns { Horn, Kind, Pair, Section }
 import ../rules/morning { rings_heard }
 import ../words
@@ -44,6 +45,7 @@ view HornRow(horn: Horn) {
 view Piece(section: Section) {
   <button
     class="piece plain"
+    class.pointed={hinting.points_at(section)}
     class.fits={game.held?.kind == section.kind}
     aria-label={section.name()}
     aria-pressed={game.held == section}
