@@ -15,7 +15,7 @@ live dawn_percent = if game.morning.is_over {
 }
 
 view Page() {
-  <main class="dark" style.--dawn="{@dawn_percent}%">
+  <main class="dark" on.keydown.escape={game.put_down()} style.--dawn="{@dawn_percent}%">
     <div class="sky">
       <Header/>
       <Cloth/>

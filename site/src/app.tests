@@ -49,7 +49,7 @@ test "a win is kept and counted, and leads on to other mornings" {
 test "changing mornings in the middle of a note carries nothing over" {
   tab = open_twins()
   tab.click("Sound pair 2")
-  tab.click("drop bell")
+  tab.press_in("drop bell", "enter")
   tab.click(css(".which"))
   tab.click(css(".lesson:nth-child(1)"))
   wait(1s)

@@ -63,7 +63,10 @@ fn make(move: Move) {
   @saved.change(it => it.write(today, entry => entry.moves.push(move)))
 }
 
+pub fn put_down() { @held = none }
+
 pub fn pick(section: Section) {
+  if @morning.is_over { return }
   if @held is some(first) and first.kind == section.kind {
     if first != section { make(:swap(section.kind, first.charm, section.charm)) }
     @held = none

@@ -7,9 +7,11 @@ pub fn open_twins(browser: Str = "tab") -> BrowserTab {
   open_tab("/?lesson=twins&morning=1", browser: browser)
 }
 
+// This uses the keyboard, because a pointer on a section moves a test to Chromium, which is slow.
+// views/mats.tests tries the mouse and the finger.
 pub fn swap(tab: BrowserTab, kind: Str, first: Str, second: Str) {
-  tab.click("{first} {kind}")
-  tab.click("{second} {kind}")
+  tab.press_in("{first} {kind}", "enter")
+  tab.press_in("{second} {kind}", "enter")
 }
 
 pub fn sound(tab: BrowserTab, pair: Int) {

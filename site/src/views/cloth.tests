@@ -58,7 +58,7 @@ test "the section in hand is marked in each trial that it was in" {
   tab = open_twins()
   sound(tab, 1)
   sound(tab, 2)
-  tab.click("drop bell")
+  tab.press_in("drop bell", "enter")
   expect tab.name_of(css(".held svg")) == "drop"
   expect tab.count(css(".cloth li:nth-child(2) .held:nth-child(3)")) == 1
 }

@@ -17,7 +17,6 @@
 footer { display: flex; align-items: center; gap: 10px; margin-top: 6px; min-height: 40px }
 footer button { margin-left: auto; flex: none }
 .heard { margin: 0; font: 1.1rem/1.15 var(--font-heading) }
-.heard::first-letter { text-transform: uppercase }
 .agreed .heard { color: var(--butter) }
 
 .horn { display: grid; grid-template-columns: repeat(3, 1fr) }

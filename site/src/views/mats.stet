@@ -5,12 +5,14 @@ import ../hinting
 import ../rules/horns { Horn, Kind, Pair, Section }
 import ../rules/morning { rings_heard }
 import ../words
+import ./carrying { Carried }
 import ./chalk_marks { ChalkMark, Totals }
 
 pub view Mats() {
-  <div class="mats">
+  <div class="mats" on.touchmove={if carrying.is_dragging { event.prevent_default() }}>
     for mat, pair in game.morning.roof.pairs() key mat { <Mat mat={mat} pair={pair}/> }
   </div>
+  <Carried/>
 }
 
 view Mat(mat: Int, pair: Pair) {
@@ -51,6 +53,7 @@ view Piece(section: Section) {
     aria-pressed={game.held == section}
     disabled={game.morning.is_over}
     on.click={game.pick(section)}
+    on.pointerdown={carrying.press(section, event)}
   >
     // A new key replays the animation of the section being set down.
     <svg key={section.charm} viewBox="0 -26 {section_width} 52" aria-hidden="true">

@@ -5,7 +5,8 @@ with test_tabs
 
 test "two sections of a kind change places" {
   tab = open_twins()
-  swap(tab, "bell", "moon", "drop")
+  tab.click("moon bell")
+  tab.tap("drop bell")
   expect charms_on(tab, 1) == "sun sun sun moon moon drop"
   expect charms_on(tab, 2) == "leaf leaf leaf drop drop moon"
 }
@@ -29,4 +30,26 @@ test "a mat remembers the rings of just the horns that are on it" {
   expect tab.texts(css(".heard")) == ["not yet heard", "1 ring"]
   swap(tab, "bell", "sun", "moon")
   expect tab.texts(css(".heard")) == ["5 rings", "1 ring"]
+}
+
+test "a section can be dragged onto another of its kind, and goes back if it's dropped elsewhere" {
+  tab = open_twins()
+  tab.drag("sun bell", "drop bell")
+  expect charms_on(tab, 1) == "sun sun drop moon moon moon"
+  tab.drag("sun mouth", "leaf middle")
+  tab.drag("moon bell", css("h1"))
+  expect charms_on(tab, 1) == "sun sun drop moon moon moon"
+  expect tab.count(css(".fits, .carried")) == 0
+}
+
+test "Escape gives up a drag" {
+  tab = open_twins()
+  tab.point_at("sun bell", 20.0, 20.0)
+  tab.pointer_down()
+  tab.point_at("drop bell", 20.0, 20.0)
+  expect tab.count(css(".carried")) == 1
+  tab.press("escape")
+  tab.pointer_up()
+  expect tab.count(css(".fits, .carried")) == 0
+  expect charms_on(tab, 1) == "sun sun sun moon moon moon"
 }
