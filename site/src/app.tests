@@ -1,5 +1,5 @@
-import test_tabs { css, open_tab, wait }
-import ./helpers { charms_on, match_twins, open_twins, risk_sunrise, sound, swap }
+import test_tabs { css, wait }
+import ./helpers { charms_on, match_twins, open_muted, open_twins, risk_sunrise, sound, swap }
 
 with test_tabs
 
@@ -12,7 +12,7 @@ test "the sky pales with each trial" {
 }
 
 test "a newcomer gets the first lesson, and so does an address that names no morning" {
-  tab = open_tab(
+  tab = open_muted(
     each("/", "/?lesson=drums&morning=2", "/?lesson=twins&morning=0", "/?lesson=twins&morning=x")
   )
   expect tab.texts(css(".which")) == ["First lesson · morning 1"]
@@ -82,7 +82,7 @@ test "two tabs on one morning share one bowl of tea" {
 }
 
 test "two tabs on different mornings keep to their own" {
-  (first, second) = (open_tab("/"), open_twins())
+  (first, second) = (open_muted("/"), open_twins())
   first.click("Sound pair 1")
   sound(second, 1)
   expect first.texts(css(".panel .count")) == ["2 rings"]

@@ -3,6 +3,7 @@ import router
 import storage
 import ./address
 import ./art/monks { Stance }
+import ./audio
 import ./rules/chalk { Chalk }
 import ./rules/diary { Diary, MorningId, Move, replay }
 import ./rules/horns { Muddle, Pair, Section }
@@ -53,6 +54,7 @@ task open_morning {
 // Drops whatever was going on, because it belonged to a morning that has changed.
 fn settle() {
   perform.stop()
+  audio.hush()
   @trial = none
   @stance = :resting
   @held = none
@@ -106,11 +108,13 @@ action perform(clues: List<Clue>, is_new: Bool) {
   restart if running
 
   @held = none
+  audio.wake()
   for clue in clues {
     @trial = Trial { clue, is_new }
     @stance = :drawing_out
     await sleep(drawing_time)
     @stance = :blowing
+    audio.blow(clue.rings, blowing_time)
     await sleep(blowing_time)
   }
 

@@ -1,10 +1,18 @@
 // Steps and questions that the page tests share.
-import test_tabs { BrowserTab, css, open_tab, wait }
+import test_tabs { BrowserTab, css, open_blank_tab, wait }
+
+// Sound moves a test to Chromium, which is slow, so only views/header.tests has it on.
+pub fn open_muted(address: Str, browser: Str = "tab") -> BrowserTab {
+  tab = open_blank_tab(browser: browser)
+  tab.store(:local, "muted", "true")
+  tab.visit(address)
+  tab
+}
 
 // The long sections here are the sun and moon mouths (+1), the moon and drop middles (+2), and the
 // moon and leaf bells (+3). So the horns begin as sun 1, moon 6, leaf 3 and drop 2.
 pub fn open_twins(browser: Str = "tab") -> BrowserTab {
-  open_tab("/?lesson=twins&morning=1", browser: browser)
+  open_muted("/?lesson=twins&morning=1", browser: browser)
 }
 
 // This uses the keyboard, because a pointer on a section moves a test to Chromium, which is slow.

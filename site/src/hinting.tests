@@ -1,5 +1,5 @@
-import test_tabs { BrowserTab, css, open_tab, wait }
-import ./helpers { open_twins, said, sound, swap }
+import test_tabs { BrowserTab, css, wait }
+import ./helpers { open_muted, open_twins, said, sound, swap }
 
 with test_tabs
 
@@ -28,7 +28,7 @@ fn take_plainest_hint(tab: BrowserTab) {
 
 test "a novice who does just what the teacher says wins each lesson" {
   set_time_limit(120s)
-  tab = open_tab("/?lesson={each("first", "twins", "festival", "heirlooms")}&morning=2")
+  tab = open_muted("/?lesson={each("first", "twins", "festival", "heirlooms")}&morning=2")
   take_plainest_hint(tab)
   while not said(tab).contains("without another trial") {
     pair = [1, 2, 3].first_where(n => tab.count(css(".mat:nth-child({n}) .pointed")) == 6)
