@@ -1,6 +1,7 @@
 import widgets/dialog
 import widgets/tooltips
 import ./game
+import ./keys
 import ./views/cloth { Cloth }
 import ./views/counsel { Counsel, Measures }
 import ./views/header { Header }
@@ -15,7 +16,7 @@ live dawn_percent = if game.morning.is_over {
 }
 
 view Page() {
-  <main class="dark" on.keydown.escape={game.put_down()} style.--dawn="{@dawn_percent}%">
+  <main class="dark" on.keydown={keys.press(event)} style.--dawn="{@dawn_percent}%">
     <div class="sky">
       <Header/>
       <Cloth/>

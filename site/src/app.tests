@@ -97,3 +97,10 @@ test "the game can be played when the diary is damaged and nothing can be saved"
   sound(tab, 1)
   expect tab.texts(css(".panel .count")) == ["still"]
 }
+
+test "a digit sounds its pair, unless there's no such pair or the monks are busy" {
+  tab = open_twins()
+  for digit in ["3", "2", "1"] { tab.press(digit) }
+  wait(6s)
+  expect tab.texts(css(".panel .count")) == ["1 ring"]
+}

@@ -1,11 +1,13 @@
-// The title, and the way to other mornings.
+// The title, and the buttons beside it.
 import icons { Icon }
 import ../audio
 import ../game
+import ./help { Help }
 import ./mornings { Mornings }
 
 pub view Header() {
   var is_choosing = false
+  var is_reading_help = false
 
   <header>
     <h1>"Ripples in the Teacher’s Tea"</h1>
@@ -21,6 +23,15 @@ pub view Header() {
     >
       <Icon name={if audio.is_muted { icons.volume_x } else { icons.volume_2 }}/>
     </button>
+    <button
+      class="ghost icon"
+      aria-label="How to play"
+      data-tip="How to play"
+      on.click={@is_reading_help = true}
+    >
+      <Icon name={icons.circle_help}/>
+    </button>
   </header>
+  if @is_reading_help { <Help on.close={@is_reading_help = false}/> }
   if @is_choosing { <Mornings on.close={@is_choosing = false}/> }
 }

@@ -1,5 +1,5 @@
 import test_tabs { css, open_tab }
-import ../helpers { sound }
+import ../helpers { open_twins, sound }
 
 with test_tabs
 
@@ -11,4 +11,14 @@ test "the horns play aloud until they're muted, and then stay muted" {
   tab.click("Mute the horns")
   tab.reload()
   expect tab.attribute("Mute the horns", "aria-pressed") == "true"
+}
+
+test "the help's bowls have the rings that their captions say, and keys there sound nothing" {
+  tab = open_twins()
+  tab.click("How to play")
+  expect tab.texts(css(".bowls figcaption")) == ["They agree", "1 finger apart", "4 fingers apart"]
+  expect [1, 2, 3].map(n => tab.count(css(".bowls > :nth-child({n}) .ripple"))) == [0, 1, 4]
+  tab.press("1")
+  tab.click("Back to the roof")
+  expect tab.count(css("dialog")) == 0 and tab.count(css(".player.resting")) == 2
 }
