@@ -14,7 +14,7 @@ var note: GainNode? = none
 
 pub fn toggle() {
   @muted.set(not @is_muted)
-  hush()
+  if @is_muted { hush() } else { wake() }
 }
 
 pub fn hush() {
@@ -24,6 +24,7 @@ pub fn hush() {
 
 // Some browsers allow sound only if it's set up during a click or a key press.
 pub fn wake() {
+  if @is_muted { return }
   if @speakers is none and window.supports("AudioContext") { @speakers = AudioContext() }
 }
 
