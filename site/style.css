@@ -16,6 +16,12 @@
   --maroon: #86222f;
   --deep-maroon: #5c1624;
   --floor: #191736;
+  --radius: 10px;
+  --font-heading: "Iowan Old Style", "Palatino Linotype", Palatino, Georgia, "Liberation Serif", serif;
+}
+
+/* The page is always dark, and the look's grays give way to indigo. */
+main.dark {
   --background: #191736;
   --card: #232555;
   --popover: #1f2254;
@@ -25,8 +31,6 @@
   --border: #444a8c;
   --foreground: #fbf0d9;
   --muted-foreground: #c3c8ea;
-  --radius: 10px;
-  --font-heading: "Iowan Old Style", "Palatino Linotype", Palatino, Georgia, "Liberation Serif", serif;
 }
 
 body {
@@ -47,4 +51,9 @@ dialog h2 { font-size: 1.5rem; color: var(--butter) }
     animation: none !important;
     transition: none !important;
   }
+}
+
+/* This keeps a focused control from being scrolled under the picture, which sticks to the top. */
+@media (width < 1020px) and (height > 600px) {
+  :root { scroll-padding-top: min(46vw, 320px) }
 }

@@ -104,3 +104,12 @@ test "a digit sounds its pair, unless there's no such pair or the monks are busy
   wait(6s)
   expect tab.texts(css(".panel .count")) == ["1 ring"]
 }
+
+test "the largest morning fits a phone, and the tea stays in sight from the last mat" {
+  tab = open_muted("/?lesson=festival&morning=1")
+  tab.resize(360, 700)
+  sound(tab, 3)
+  expect not tab.overflows_horizontally(css("html"))
+  bowl = tab.bounding_box(css(".bowl"))
+  expect bowl.y >= 0.0 and bowl.y + bowl.height < tab.bounding_box("Sound pair 3").y
+}

@@ -74,3 +74,14 @@ li:nth-child(even) .panel { background-color: #1c276e }
 @keyframes stamp {
   from { transform: scale(1.9) rotate(-25deg); opacity: 0 }
 }
+
+/* In a narrow window the cloth has several rows, and the blanks shrink to stars. */
+@media (width < 1180px) {
+  .cloth { flex-wrap: wrap; align-items: center; align-content: center; min-height: 160px }
+  li { flex: 0 0 min(25%, 90px); height: 160px }
+  .blank { flex-basis: 24px; height: 28px; padding: 4px 0 0 }
+}
+
+@media (width < 700px) {
+  .cloth { min-height: 0 }
+}
