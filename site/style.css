@@ -8,13 +8,11 @@
 :root {
   --night: #0d1238;
   --indigo: #1b2566;
-  --woad: #35479b;
   --saffron: #f4a81d;
   --butter: #ffd98a;
   --wax: #fbf0d9;
   --mist: #b9bfe3;
   --maroon: #86222f;
-  --deep-maroon: #5c1624;
   --floor: #191736;
   --radius: 10px;
   --font-heading: "Iowan Old Style", "Palatino Linotype", Palatino, Georgia, "Liberation Serif", serif;
@@ -38,7 +36,7 @@ body {
   color: var(--wax);
 }
 
-dialog h2 { font-size: 1.5rem; color: var(--butter) }
+dialog h2 { font: 500 1.6rem/1.2 var(--font-heading); letter-spacing: 0; color: var(--butter) }
 
 :is(button, .button).primary {
   background: var(--saffron);

@@ -8,5 +8,20 @@ main {
   transition: --dawn 2s;
 }
 
-.sky { padding: 0 16px; background: linear-gradient(var(--zenith), var(--mid-sky)) }
+.sky {
+  position: relative;
+  isolation: isolate;
+  padding: 0 16px;
+  background: linear-gradient(var(--zenith), var(--mid-sky));
+}
+
+.sky::before {
+  content: "";
+  position: absolute;
+  inset: 0;
+  z-index: -1;
+  background: url(/stars.svg);
+  opacity: calc(100% - var(--dawn));
+}
+
 .workplace { display: grid; gap: 10px; max-width: 1320px; margin: 0 auto; padding: 10px 16px 14px }

@@ -4,7 +4,10 @@ import ./game
 
 pub type Shortcut = sound(mat: Int) | put_down
 
-pub live commands: List<Command<Shortcut>> = List.filled_by(game.morning.roof.pair_count(), mat => sound_command(mat)) + [Command { id: Shortcut.put_down, label: "Put a section down", keys: "escape" }]
+pub live commands: List<Command<Shortcut>> = List.filled_by(
+  game.morning.roof.pair_count(),
+  mat => sound_command(mat),
+) + [Command { id: Shortcut.put_down, label: "Put a section down", keys: "escape" }]
 
 var listener = shortcuts.Listener()
 

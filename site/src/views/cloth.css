@@ -66,6 +66,31 @@ li:nth-child(even) .panel { background-color: #1c276e }
   background: radial-gradient(circle, #fbf0d9aa 1.5px, #0000 2.5px);
 }
 
+/* A win prints the rest of the cloth, so the tea that was spared shows as saffron. */
+.finished .blank {
+  --petals: #0000 0 18px, var(--indigo) 18.5px 20px, #0000 20.5px;
+  background:
+    radial-gradient(circle, var(--indigo) 2.5px, #0000 3px) 0 2px / 25% 28px,
+    radial-gradient(circle at 50% -50%, var(--petals)) 0 2px / 25% 28px,
+    radial-gradient(circle at 50% 150%, var(--petals)) 0 2px / 25% 28px,
+    radial-gradient(circle at -50% 50%, var(--petals)) 0 2px / 25% 28px,
+    radial-gradient(circle at 150% 50%, var(--petals)) 0 2px / 25% 28px,
+    var(--saffron);
+  animation: soak 1.6s ease-out;
+}
+
+.finished .blank::before { display: none }
+
+.errand {
+  position: absolute;
+  inset: auto 16px 20px;
+  margin: 0;
+  color: var(--mist);
+  font: italic 1.3rem/1.25 var(--font-heading);
+  text-align: center;
+  text-wrap: balance;
+}
+
 @keyframes soak {
   from { clip-path: circle(0% at 50% 35%) }
   to { clip-path: circle(100% at 50% 35%) }
@@ -84,4 +109,10 @@ li:nth-child(even) .panel { background-color: #1c276e }
 
 @media (width < 700px) {
   .cloth { min-height: 0 }
+  .errand { position: static; padding: 6px 0; font-size: 1.1rem }
+}
+
+@media (height < 760px) {
+  li { max-height: 146px }
+  .stamp { max-width: 72px }
 }

@@ -7,10 +7,19 @@ import ../rules/morning { Clue }
 import ../words
 
 pub view Cloth() {
-  <ol class="cloth" aria-label="The cloth of clues">
+  <ol
+    class="cloth"
+    class.finished={game.revealed is not none and game.morning.is_won()}
+    aria-label="The cloth of clues"
+  >
     for i, clue in game.stamped key i { <li><Panel clue={clue}/></li> }
     for blank in 0..game.warmth { <li class="blank" aria-hidden="true"></li> }
   </ol>
+  if game.stamped.is_empty() and not game.morning.is_over {
+    <p class="errand">
+      "You’ve muddled the long horns’ sections. Make the two horns of each pair the same length by sunrise."
+    </p>
+  }
 }
 
 table chalk_verdict(fits: Bool?) -> Str {

@@ -19,3 +19,8 @@ h2 { display: inline; margin-right: 0.4em; font: inherit; font-weight: 700; colo
 .kind { white-space: nowrap }
 .kind b { color: var(--wax); font-weight: 600 }
 .kind i { padding: 1px 5px; border-radius: 5px; background: #ffffff14; color: var(--butter); font-style: normal }
+
+/* Room for three lines keeps the mats from jumping about as the words change. */
+@media (width < 700px) {
+  .words { min-height: 3lh; font-size: 1.05rem }
+}

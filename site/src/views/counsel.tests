@@ -16,7 +16,7 @@ test "when every pair has been heard to agree, the sunrise is won without a ques
   wait(2s)
   expect tab.texts(css(".words h2")) == ["Matched in 2 trials."]
   expect tab.count(css(".grin")) == 1 and tab.count(css(".sun.risen")) == 1
-  expect tab.is_disabled("sun mouth")
+  expect tab.is_disabled("sun mouth") and tab.count(css(".cloth.finished")) == 1
 }
 
 test "another arrangement wins too, though it was never sounded and has no twins in it" {
@@ -35,6 +35,7 @@ test "one matched pair out of two isn't enough" {
   swap(tab, "middle", "sun", "moon")
   risk_sunrise(tab)
   expect tab.texts(css(".words h2")) == ["Not this morning."]
+  expect tab.count(css(".cloth.finished")) == 0
   expect tab.texts(css(".heard")) == ["still", "2 rings"]
   expect (tab.count(css(".ripple")), tab.count(css(".grin"))) == (2, 0)
 }

@@ -16,15 +16,29 @@ pub view Help(on.close) {
       for rings in [0, 1, 4] {
         <figure>
           <Bowl rings={rings} is_trembling={false} heat={0.0} aria-label={words.rings(rings)}/>
-          <figcaption>if rings == 0 { "They agree" } else { "{words.fingers(rings)} apart" }</figcaption>
+          <figcaption>
+            if rings == 0 { "They agree" } else { "{words.fingers(rings)} apart" }
+          </figcaption>
         </figure>
       }
     </div>
     <ol>
-      <li><b>"Sound a pair. "</b>"The tea shows a ring for each finger’s width between the two lengths, but never which horn is longer. Each new trial cools it. Thinking doesn’t."</li>
-      <li><b>"Swap sections. "</b>"Pick two of one kind, or drag one onto the other. The smith’s measures, below the mats, say which lengths there are."</li>
-      <li><b>"Read the cloth. "</b>"Press a “?” to chalk a guess. Once a medallion’s six sections are chalked, it shows whether they fit. Long and short could always be the other way round, so just choose one."</li>
-      <li><b>"Greet the sunrise. "</b>"Any arrangement that matches every pair wins, even one that you never sounded."</li>
+      <li>
+        <b>"Sound a pair. "</b>
+        "The tea shows a ring for each finger’s width between the two lengths, but never which horn is longer. Each new trial cools it. Thinking doesn’t."
+      </li>
+      <li>
+        <b>"Swap sections. "</b>
+        "Pick two of one kind, or drag one onto the other. The smith’s measures, below the mats, say which lengths there are."
+      </li>
+      <li>
+        <b>"Read the cloth. "</b>
+        "Press a “?” to chalk a guess. Once a medallion’s six sections are chalked, it shows whether they fit. Long and short could always be the other way round, so just choose one."
+      </li>
+      <li>
+        <b>"Greet the sunrise. "</b>
+        "Any arrangement that matches every pair wins, even one that you never sounded."
+      </li>
     </ol>
     <shortcuts.Sheet class="wide-only" commands={keys.commands}/>
     <button class="primary" on.click={on.close()}>"Back to the roof"</button>

@@ -42,3 +42,7 @@ footer button { margin-left: auto; flex: none }
 @keyframes set-down {
   from { transform: translateY(-14px) rotate(-4deg); opacity: 0.3 }
 }
+
+@media (height < 760px) {
+  .mat { max-width: 360px }
+}

@@ -28,9 +28,11 @@ view Mat(mat: Int, pair: Pair) {
         </p>
         <Totals pair={pair}/>
       </div>
-      <button class="primary" aria-disabled={not game.can_sound} on.click={game.sound(mat)}>
-        "Sound pair {mat + 1}"
-      </button>
+      if game.revealed is none {
+        <button class="primary" aria-disabled={not game.can_sound} on.click={game.sound(mat)}>
+          "Sound pair {mat + 1}"
+        </button>
+      }
     </footer>
   </section>
 }

@@ -20,4 +20,5 @@
 .wins { color: var(--saffron); font-size: 0.85rem }
 
 form { display: grid; grid-template-columns: minmax(0, 9rem) auto 1fr; align-items: end; gap: 8px }
+form button { align-self: end }
 form .ghost { justify-self: end }

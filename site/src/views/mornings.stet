@@ -8,7 +8,7 @@ import ../rules/lessons { Lesson }
 
 table summary(lesson: Lesson) -> Str {
   :first     => "Two horns, to learn how the tea speaks."
-  :twins     => "Four horns, whose sections are each short or long."
+  :twins     => "Four horns, with short and long sections."
   :festival  => "Six horns, which can’t all be twins."
   :heirlooms => "Four horns, with sections of many lengths."
 }
