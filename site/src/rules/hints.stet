@@ -78,7 +78,7 @@ fn next_step(lesson: Lesson, muddles: [Muddle], is_warm: Bool) -> Hint {
       pairs: roof.pairs(),
     }
     :sound(pair) if is_warm => Hint {
-      words: "These two horns would tell us a good deal.",
+      words: "Try {pair.name()}. Those two would tell us a good deal.",
       pairs: [pair],
     }
     :sound(_) => {

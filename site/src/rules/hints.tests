@@ -41,3 +41,8 @@ test "when the tea is cold, he asks for no more trials, and owns up to a guess" 
   expect muddles.any(muddle => hint.pairs.all(pair => muddle.rings(pair) == 0))
   expect hints(:twins, List.filled(8, opening(3))).last() == hint
 }
+
+test "the plainest hint names the horns that it points at" {
+  hint = hints(:first, [])[1]
+  expect hint.words == "Try {hint.pairs[0].name()}. Those two would tell us a good deal."
+}

@@ -24,6 +24,8 @@ pub fn Horn.charm(self, kind: Kind) -> Charm {
   }
 }
 
+pub fn Horn.name(self) -> Text { "{@mouth.name}-{@middle.name}-{@bell.name}" }
+
 pub fn Horn.section(self, kind: Kind) -> Section { Section { kind, charm: @charm(kind) } }
 
 pub fn Horn.has(self, section: Section) -> Bool { @charm(section.kind) == section.charm }
@@ -43,6 +45,8 @@ pub Charm is Json
 pub Section is Json
 pub Horn is Json
 pub Pair is Json
+
+pub fn Pair.name(self) -> Text { "{@upper.name()} with {@lower.name()}" }
 
 pub fn Pair.flipped(self) -> Pair { Pair { upper: @lower, lower: @upper } }
 

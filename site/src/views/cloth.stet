@@ -33,7 +33,7 @@ view Panel(clue: Clue) {
 
   <button
     class="panel plain"
-    aria-label="{words.pair(clue.pair)}: {words.rings(clue.rings)}{chalk_verdict(@fits_chalk)}"
+    aria-label="{clue.pair.name()}: {words.rings(clue.rings)}{chalk_verdict(@fits_chalk)}"
     data-tip={if not game.morning.is_over { "Lay these two horns out again" }}
     disabled={game.morning.is_over}
     on.click={game.lay_out(clue.pair)}
