@@ -113,3 +113,8 @@ test "the largest morning fits a phone, and the tea stays in sight from the last
   bowl = tab.bounding_box(css(".bowl"))
   expect bowl.y >= 0.0 and bowl.y + bowl.height < tab.bounding_box("Sound pair 3").y
 }
+
+test "pressing things at random breaks nothing" {
+  set_time_limit(120s)
+  open_twins().run_random_steps(60)
+}

@@ -66,6 +66,8 @@ fn orders(measures: [Fingers]) -> List<Lengths> {
 }
 
 pub fn Lesson.deal(self, seed: Int) -> Muddle {
+  claim @muddles().has(result)
+
   // A morning never begins with nothing to do.
   claim not Roof(@pair_count).is_matched(result)
 

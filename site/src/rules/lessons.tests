@@ -36,3 +36,14 @@ test "a seed always deals the same morning" {
   expect Lesson.heirlooms.deal(1)
     == Muddle { mouths: [1, 0, 1, 2, 0, 0], middles: [2, 3, 1, 0, 0, 0], bells: [0, 4, 0, 4, 0, 0] }
 }
+
+// The help promises this.
+test "long and short could always be the other way round" {
+  for lesson in Lesson.all {
+    for kind in Kind.all {
+      measures = lesson.measures(kind)
+      longest = measures[measures.size - 1]
+      for i, measure in measures.reversed() { expect longest - measure == measures[i] }
+    }
+  }
+}

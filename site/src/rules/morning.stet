@@ -22,6 +22,8 @@ pub type Morning {
   claim @roof.pair_count() == @lesson.pair_count
 
 pub fn Morning.new(lesson: Lesson, seed: Int) -> Morning {
+  claim lesson.muddles().has(result.muddle)
+
   Morning { lesson, roof: Roof(lesson.pair_count), muddle: lesson.deal(seed) }
 }
 

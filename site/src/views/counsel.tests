@@ -1,5 +1,5 @@
 import test_tabs { css, wait }
-import ../helpers { match_twins, open_twins, risk_sunrise, said, sound, swap }
+import ../helpers { match_twins, open_muted, open_twins, risk_sunrise, said, sound, swap }
 
 with test_tabs
 
@@ -54,4 +54,18 @@ test "the player can think better of the sunrise" {
 test "the smith's measures are on show" {
   expect open_twins().texts(css(".kind"))
     == ["mouths +0 +0 +1 +1", "middles +0 +0 +2 +2", "bells +0 +0 +3 +3"]
+}
+
+test "a morning can still be won after the tea has gone cold" {
+  tab = open_muted("/")
+  for kind in ["bell", "mouth", "bell"] {
+    sound(tab, 1)
+    swap(tab, kind, "sun", "moon")
+  }
+
+  expect tab.texts(css(".panel .count")) == ["2 rings", "4 rings", "6 rings"]
+  expect said(tab).contains("the tea will say no more")
+  risk_sunrise(tab)
+  expect tab.texts(css(".words h2")) == ["Matched in 3 trials."]
+  expect said(tab).ends_with("cold as it is.")
 }
