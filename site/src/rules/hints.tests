@@ -46,3 +46,10 @@ test "the plainest hint names the horns that it points at" {
   hint = hints(:first, [])[1]
   expect hint.words == "Try {hint.pairs[0].name()}. Those two would tell us a good deal."
 }
+
+test "he'd sooner tell what the last clue added than what was known before it" {
+  var roof = Roof(2)
+  roof.swap(:bell, :sun, :leaf)
+  certain = hints(:twins, [opening(5), Clue { pair: roof.pair(0), rings: 2 }])[1]
+  expect certain.words.ends_with("The sun and drop bells are the same length.")
+}

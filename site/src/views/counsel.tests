@@ -38,6 +38,9 @@ test "one matched pair out of two isn't enough" {
   expect tab.count(css(".cloth.finished")) == 0
   expect tab.texts(css(".heard")) == ["still", "2 rings"]
   expect (tab.count(css(".ripple")), tab.count(css(".grin"))) == (2, 0)
+  expect tab.name_of(css(".mat.agreed")) == "Pair 1"
+  tab.click(css(".which"))
+  expect (tab.count(css(".lesson")), tab.count(css(".wins"))) == (4, 0)
 }
 
 test "the player can think better of the sunrise" {

@@ -10,6 +10,7 @@ test "the monks draw the horns out, then blow, and only then is the trial stampe
   wait(1s)
   expect tab.count(css(".player.blowing")) == 2
   expect tab.count(css(".panel")) == 0
+  expect tab.texts(css(".heard")) == ["not yet heard", "not yet heard"]
   wait(2s)
   expect tab.count(css(".player.resting")) == 2
   expect tab.texts(css(".panel .count")) == ["1 ring"]
@@ -51,6 +52,7 @@ test "the tea cools with each trial, and not while the player thinks" {
   }
 
   expect tab.texts(css(".warmth")) == ["Warm for 1 trial"]
+  expect tab.attribute(css(".bowl > g[opacity]"), "opacity") == "0.125"
   sound(tab, 2)
   expect tab.texts(css(".warmth")) == ["The tea is cold"]
   expect tab.is_disabled("Sound pair 1")
