@@ -109,3 +109,10 @@ pub proof fn same_horns_make_same_rings(muddle: Muddle, pair: Pair, again: Pair)
   require pair.has_same_horns(again)
   claim muddle.rings(pair) == muddle.rings(again)
 }
+
+// A morning's claims rely on `has_same_horns` to say which trials are repeats.
+pub proof fn horns_are_known_either_way_round(first: Horn, second: Horn, other: Pair) {
+  spec is_in_order = other.upper == first and other.lower == second
+  spec is_reversed = other.upper == second and other.lower == first
+  claim Pair { upper: first, lower: second }.has_same_horns(other) == (is_in_order or is_reversed)
+}
