@@ -17,6 +17,9 @@ pub fn Section.name(self) -> Text { "{@charm.name} {@kind.name}" }
 pub data Horn { mouth: Charm, middle: Charm, bell: Charm }
 
 pub fn Horn.charm(self, kind: Kind) -> Charm {
+  // Most claims about where a section lies are worded with this.
+  claim result == [@mouth, @middle, @bell][Int(kind)]
+
   match kind {
     :mouth => @mouth
     :middle => @middle

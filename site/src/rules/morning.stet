@@ -1,7 +1,7 @@
 // One morning's play. Only this module can see the true lengths before sunrise.
 import ./horns { Charm, Kind, Muddle, Pair }
 import ./lessons { Lesson }
-import ./roof { Roof }
+import ./roof { Roof, is_swap }
 
 pub data Clue { pair: Pair, rings: Int }
 
@@ -36,6 +36,13 @@ pub fn rings_heard(clues: [Clue], pair: Pair) -> Int? {
 pub fn Morning.swap(edit self, kind: Kind, first: Charm, second: Charm) {
   claim identical(self, Morning { ..old self, roof: @roof })
   claim if old @is_over { identical(self, old self) }
+  claim if not @is_over
+      and Int(first) < 2 * @lesson.pair_count
+      and Int(second) < 2 * @lesson.pair_count {
+    is_swap(old @roof, @roof, kind, first, second)
+  } else {
+    identical(self, old self)
+  }
 
   if not @is_over { @roof.swap(kind, first, second) }
 }

@@ -55,9 +55,30 @@ pub fn Roof.is_matched(self, muddle: Muddle) -> Bool {
   true
 }
 
+// Each of the two sections lies where the other did, and every other section lies where it did.
+pub spec fn is_swap(before: Roof, after: Roof, kind: Kind, first: Charm, second: Charm) -> Bool {
+  after.horns.size == before.horns.size and every i, horn in before.horns {
+    every place: Kind {
+      (was, now) = (horn.charm(place), after.horns[i].charm(place))
+      if place == kind and was == first {
+        now == second
+      } else if place == kind and was == second {
+        now == first
+      } else {
+        now == was
+      }
+    }
+  }
+}
+
 // Has two sections of one kind change places.
 pub fn Roof.swap(edit self, kind: Kind, first: Charm, second: Charm) {
   claim @horns.size == old @horns.size
+  claim if @uses(first) and @uses(second) {
+    is_swap(old self, self, kind, first, second)
+  } else {
+    identical(self, old self)
+  }
 
   if not @uses(first) or not @uses(second) { return }
   @horns = @horns.map(horn => horn.fitted(kind, exchanged(horn.charm(kind), first, second)))
