@@ -1,7 +1,7 @@
 // One morning's play. Only this module can see the true lengths before sunrise.
 import ./horns { Charm, Kind, Muddle, Pair }
 import ./lessons { Lesson }
-import ./roof { Roof, is_swap }
+import ./roof { Roof, can_build, is_swap, leaves_the_rest, share_a_section }
 
 pub data Clue { pair: Pair, rings: Int }
 
@@ -50,6 +50,16 @@ pub fn Morning.swap(edit self, kind: Kind, first: Charm, second: Charm) {
 pub fn Morning.lay_out(edit self, pair: Pair) {
   claim identical(self, Morning { ..old self, roof: @roof })
   claim if old @is_over { identical(self, old self) }
+  spec mat = old @roof.nearest_mat(pair)
+  claim if not @is_over and can_build(pair, @lesson.pair_count) { @roof.pair(mat) == pair }
+  claim leaves_the_rest(old @roof, @roof, mat, pair)
+
+  // So laying out several pairs in turn, as the last hint does, never undoes an earlier one.
+  claim if can_build(pair, @lesson.pair_count) {
+    every other in 0..@lesson.pair_count {
+      share_a_section((old @roof).pair(other), pair) or @roof.pair(other) == (old @roof).pair(other)
+    }
+  }
 
   if not @is_over { @roof.lay_out(@roof.nearest_mat(pair), pair) }
 }

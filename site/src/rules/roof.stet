@@ -11,9 +11,15 @@ pub type Roof { pub readonly horns: List<Horn> }
       i == j or (a.mouth != b.mouth and a.middle != b.middle and a.bell != b.bell)
     }
   }
-  // Only this morning's sections are used, so with the claim above, none can go missing.
+  // Only this morning's sections are used.
   claim every horn in @horns {
     max(Int(horn.mouth), max(Int(horn.middle), Int(horn.bell))) < @horns.size
+  }
+  // None of them goes missing.
+  claim every kind: Kind {
+    every charm: Charm {
+      Int(charm) >= @horns.size or any horn in @horns { horn.charm(kind) == charm }
+    }
   }
 
 // The morning starts with a horn of suns, a horn of moons, and so on.
@@ -33,6 +39,7 @@ pub fn Roof.pair_count(self) -> Int { @horns.size / 2 }
 
 pub fn Roof.pair(self, mat: Int) -> Pair {
   require 0 <= mat < @pair_count()
+  claim result.upper == @horns[2 * mat] and result.lower == @horns[2 * mat + 1]
 
   Pair { upper: @horns[2 * mat], lower: @horns[2 * mat + 1] }
 }
@@ -88,9 +95,31 @@ fn exchanged(charm: Charm, first: Charm, second: Charm) -> Charm {
   if charm == first { second } else if charm == second { first } else { charm }
 }
 
+// The two horns have six different sections, all from a morning with this many pairs.
+pub spec fn can_build(pair: Pair, pair_count: Int) -> Bool {
+  every kind: Kind {
+    (upper, lower) = (Int(pair.upper.charm(kind)), Int(pair.lower.charm(kind)))
+    upper != lower and max(upper, lower) < 2 * pair_count
+  }
+}
+
+// Away from `mat`, every section that isn't part of `pair` lies where it did.
+pub spec fn leaves_the_rest(before: Roof, after: Roof, mat: Int, pair: Pair) -> Bool {
+  after.horns.size == before.horns.size and every i, horn in before.horns {
+    every kind: Kind {
+      was = horn.charm(kind)
+      is_wanted = was == pair.upper.charm(kind) or was == pair.lower.charm(kind)
+      i / 2 == mat or is_wanted or after.horns[i].charm(kind) == was
+    }
+  }
+}
+
 // Brings the six sections of `pair` to one mat.
 pub fn Roof.lay_out(edit self, mat: Int, pair: Pair) {
+  require 0 <= mat < @pair_count()
   claim @horns.size == old @horns.size
+  claim if can_build(pair, @pair_count()) { @pair(mat) == pair }
+  claim leaves_the_rest(old self, self, mat, pair)
 
   for kind in Kind.all {
     @swap(kind, @pair(mat).upper.charm(kind), pair.upper.charm(kind))
@@ -98,8 +127,42 @@ pub fn Roof.lay_out(edit self, mat: Int, pair: Pair) {
   }
 }
 
+pub spec fn share_a_section(one: Pair, other: Pair) -> Bool {
+  any kind: Kind {
+    (upper, lower) = (one.upper.charm(kind), one.lower.charm(kind))
+    upper == other.upper.charm(kind)
+      or upper == other.lower.charm(kind)
+      or lower == other.upper.charm(kind)
+      or lower == other.lower.charm(kind)
+  }
+}
+
 // The mat that already has the most of `pair`, where laying it out disturbs the least.
 pub fn Roof.nearest_mat(self, pair: Pair) -> Int {
+  claim 0 <= result < @pair_count()
+  claim if can_build(pair, @pair_count()) { share_a_section(@pair(result), pair) }
+
   shared = @pairs().map(lying => pair.sections().count(section => lying.has(section)))
-  shared.find(shared.max() else 0) else panic("a roof has a mat")
+  spec mouth = pair.upper.section(:mouth)
+  prove pair.sections().has(mouth)
+  prove if can_build(pair, @pair_count()) {
+    any horn in @horns { horn.charm(:mouth) == pair.upper.mouth }
+  }
+
+  prove every i, horn in @horns {
+    if horn.has(mouth) { @pair(i / 2).has(mouth) }
+  }
+
+  prove every i, horn in @horns {
+    if horn.has(mouth) { shared[i / 2] > 0 }
+  }
+
+  nearest = shared.find(shared.max() else 0) else panic("a roof has a mat")
+  prove if can_build(pair, @pair_count()) { shared[nearest] > 0 }
+  prove every section in pair.sections() { pair.has(section) }
+  prove every section in pair.sections() {
+    if @pair(nearest).has(section) { share_a_section(@pair(nearest), pair) }
+  }
+
+  nearest
 }
