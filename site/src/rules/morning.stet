@@ -22,7 +22,16 @@ pub type Morning {
   claim @roof.pair_count() == @lesson.pair_count
 
 pub fn Morning.new(lesson: Lesson, seed: Int) -> Morning {
+  claim result.lesson == lesson and result.muddle == lesson.deal(seed)
   claim lesson.muddles().has(result.muddle)
+  claim result.roof == Roof(lesson.pair_count)
+  claim result.clues.is_empty() and not result.is_over
+
+  // Nobody wins by greeting the sunrise with the horns as they were found.
+  spec horns = result.roof.horns
+  claim any mat in 0..lesson.pair_count {
+    result.muddle.length(horns[2 * mat]) != result.muddle.length(horns[2 * mat + 1])
+  }
 
   Morning { lesson, roof: Roof(lesson.pair_count), muddle: lesson.deal(seed) }
 }

@@ -25,6 +25,9 @@ pub type Roof { pub readonly horns: List<Horn> }
 // The morning starts with a horn of suns, a horn of moons, and so on.
 pub fn Roof.new(pair_count: PairCount) -> Roof {
   claim result.pair_count() == pair_count
+  claim every i, horn in result.horns {
+    every kind: Kind { Int(horn.charm(kind)) == i }
+  }
 
   Roof {
     horns: Charm.all[..2 * pair_count].map(charm => Horn {
