@@ -117,7 +117,17 @@ pub fn Morning.revealed(self) -> Muddle? {
 
 // At sunrise the monks blow each pair in turn, and stop at the first that disagrees.
 pub fn Morning.sunrise_call(self) -> List<Clue> {
-  claim @is_over or result.is_empty()
+  claim result.is_empty() == not @is_over
+  claim result.size <= @lesson.pair_count
+  claim every mat, clue in result {
+    clue.pair == @roof.pair(mat) and clue.rings == @muddle.rings(clue.pair)
+  }
+
+  claim every mat in 0..result.size - 1 { result[mat].rings == 0 }
+
+  // The last note is left in the bowl, so he smiles at sunrise just when the morning is won.
+  claim (result.last()?.rings == 0) == @is_won()
+  claim if @is_won() { result.size == @lesson.pair_count }
 
   if not @is_over { return [] }
   var call = @roof.pairs().map(pair => Clue { pair, rings: @muddle.rings(pair) })

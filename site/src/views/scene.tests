@@ -1,5 +1,5 @@
 import test_tabs { css, wait }
-import ../helpers { open_twins, sound, swap }
+import ../helpers { open_muted, open_twins, sound, swap }
 
 with test_tabs
 
@@ -56,4 +56,24 @@ test "the tea cools with each trial, and not while the player thinks" {
   sound(tab, 2)
   expect tab.texts(css(".warmth")) == ["The tea is cold"]
   expect tab.is_disabled("Sound pair 1")
+}
+
+test "at sunrise the bowl shows each pair in turn, up to the first that disagrees" {
+  tab = open_muted("/?lesson=festival&morning=1")
+
+  // The horns begin as 6, 3, 6, 3, 0 and 0. These make them 6 and 6, 0 and 2, and 4 and 0.
+  for kind in ["mouth", "middle"] { swap(tab, kind, "moon", "leaf") }
+  swap(tab, "bell", "leaf", "star")
+  swap(tab, "mouth", "drop", "star")
+  tab.click("Greet the sunrise")
+  tab.click("Blow the horns")
+  wait(1s)
+  for reading in ["still", "2 rings", "2 rings"] {
+    expect tab.name_of(css(".bowl")) == "The tea: {reading}"
+    wait(2200ms)
+  }
+
+  tab.reload()
+  expect (tab.count(css(".ripple")), tab.count(css(".grin"))) == (2, 0)
+  expect tab.texts(css(".heard")) == ["still", "2 rings", "4 rings"]
 }
