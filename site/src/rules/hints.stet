@@ -5,6 +5,7 @@ import ./insights { Fact, Share, facts, patterns }
 import ./lessons { Lesson }
 import ./morning { Clue }
 import ./reasoning { advise, possible }
+import ./roof { can_build }
 
 const patterns_told = 3
 
@@ -12,6 +13,11 @@ const patterns_told = 3
 pub data Hint { words: Text, pairs: List<Pair> = [] }
 
 pub fn hints(lesson: Lesson, clues: [Clue]) -> List<Hint> {
+  // He never points at horns that the player can't fit together.
+  claim every hint in result {
+    every pair in hint.pairs { can_build(pair, lesson.pair_count) }
+  }
+
   muddles = possible(lesson.muddles(), clues)
   latest = clues.last() else return [
     Hint {

@@ -1,7 +1,7 @@
 // One morning's play. Only this module can see the true lengths before sunrise.
 import ./horns { Charm, Kind, Muddle, Pair }
 import ./lessons { Lesson }
-import ./roof { Roof, can_build, is_swap, leaves_the_rest, share_a_section }
+import ./roof { Roof, can_build, is_swap, leaves_other_mats, leaves_the_rest }
 
 pub data Clue { pair: Pair, rings: Int }
 
@@ -14,6 +14,8 @@ pub type Morning {
 }
   // Every medallion is true.
   claim every clue in @clues { clue.rings == @muddle.rings(clue.pair) }
+  // And its horns can be laid out again.
+  claim every clue in @clues { can_build(clue.pair, @lesson.pair_count) }
   claim @clues.size <= @lesson.trials
   // Nobody pays twice for the same two horns.
   claim every later in 0..@clues.size {
@@ -64,11 +66,7 @@ pub fn Morning.lay_out(edit self, pair: Pair) {
   claim leaves_the_rest(old @roof, @roof, mat, pair)
 
   // So laying out several pairs in turn, as the last hint does, never undoes an earlier one.
-  claim if can_build(pair, @lesson.pair_count) {
-    every other in 0..@lesson.pair_count {
-      share_a_section((old @roof).pair(other), pair) or @roof.pair(other) == (old @roof).pair(other)
-    }
-  }
+  claim if can_build(pair, @lesson.pair_count) { leaves_other_mats(old @roof, @roof, pair) }
 
   if not @is_over { @roof.lay_out(@roof.nearest_mat(pair), pair) }
 }

@@ -2,7 +2,7 @@
 import ./horns { Charm, Horn, Kind, Muddle, Pair }
 import ./lessons { Lesson }
 import ./morning { Clue }
-import ./roof { Roof }
+import ./roof { Roof, can_build }
 
 // Three sections can differ by at most four fingers each.
 const most_rings = 12
@@ -23,15 +23,21 @@ pub fn possible(muddles: [Muddle], clues: [Clue]) -> List<Muddle> {
 pub fn advise(lesson: Lesson, muddles: [Muddle]) -> Advice {
   // The advice to finish is never a guess.
   claim if result is :finish(roof) {
-    every muddle in muddles { roof.is_matched(muddle) }
+    roof.pair_count() == lesson.pair_count and every muddle in muddles { roof.is_matched(muddle) }
   }
+
+  claim if result is :sound(pair) { can_build(pair, lesson.pair_count) }
 
   start = Roof(lesson.pair_count)
   if sure_roof(start, muddles) is some(roof) { return :finish(roof) }
 
   var pair = doubtful_pair(start, muddles)
   for _ in 0..2 {
+    invariant can_build(pair, lesson.pair_count)
+
     for kind in Kind.all {
+      invariant can_build(pair, lesson.pair_count)
+
       choices = variations(pair, kind, start.horns)
       pair = choices.min_by(choice => doubt_left(choice, muddles)) else panic("a roof has horns")
     }
@@ -43,7 +49,7 @@ pub fn advise(lesson: Lesson, muddles: [Muddle]) -> Advice {
 // Looks for an arrangement that wins in all the muddles, leaving the mats before `mat` as they are.
 fn sure_roof(roof: Roof, muddles: [Muddle], mat: Size = 0) -> Roof? {
   claim if result is some(sure) {
-    every muddle in muddles { sure.is_matched(muddle) }
+    sure.pair_count() == roof.pair_count() and every muddle in muddles { sure.is_matched(muddle) }
   }
 
   if mat >= roof.pair_count() {
@@ -79,11 +85,27 @@ fn doubtful_pair(start: Roof, muddles: [Muddle]) -> Pair {
     else panic("that roof is sure")
 }
 
+spec fn is_variation(varied: Pair, pair: Pair, kind: Kind, horns: [Horn]) -> Bool {
+  any first in horns {
+    any second in horns {
+      first != second
+        and varied.upper == pair.upper.fitted(kind, first.charm(kind))
+        and varied.lower == pair.lower.fitted(kind, second.charm(kind))
+    }
+  }
+}
+
 // `pair`, with each choice of two sections of one kind from among `horns`.
 fn variations(pair: Pair, kind: Kind, horns: [Horn]) -> List<Pair> {
+  claim every varied in result { is_variation(varied, pair, kind, horns) }
+
   var found = List<Pair>()
   for first in horns {
+    invariant every varied in found { is_variation(varied, pair, kind, horns) }
+
     for second in horns {
+      invariant every varied in found { is_variation(varied, pair, kind, horns) }
+
       if first == second { continue }
       found.push(Pair {
         upper: pair.upper.fitted(kind, first.charm(kind)),

@@ -43,11 +43,17 @@ pub fn Roof.pair_count(self) -> Int { @horns.size / 2 }
 pub fn Roof.pair(self, mat: Int) -> Pair {
   require 0 <= mat < @pair_count()
   claim result.upper == @horns[2 * mat] and result.lower == @horns[2 * mat + 1]
+  claim can_build(result, @pair_count())
 
   Pair { upper: @horns[2 * mat], lower: @horns[2 * mat + 1] }
 }
 
-pub fn Roof.pairs(self) -> List<Pair> { List.filled_by(@pair_count(), mat => @pair(mat)) }
+pub fn Roof.pairs(self) -> List<Pair> {
+  claim result.size == @pair_count()
+  claim every mat, pair in result { pair == @pair(mat) }
+
+  List.filled_by(@pair_count(), mat => @pair(mat))
+}
 
 pub fn Roof.has(self, pair: Pair) -> Bool { @pairs().any(lying => lying.has_same_horns(pair)) }
 
@@ -137,6 +143,14 @@ pub spec fn share_a_section(one: Pair, other: Pair) -> Bool {
       or upper == other.lower.charm(kind)
       or lower == other.upper.charm(kind)
       or lower == other.lower.charm(kind)
+  }
+}
+
+// Each mat that had none of `pair`'s sections has the horns that it had.
+pub spec fn leaves_other_mats(before: Roof, after: Roof, pair: Pair) -> Bool {
+  after.horns.size == before.horns.size and every i, horn in before.horns {
+    share_a_section(before.pair(i / 2), pair)
+      or every kind: Kind { after.horns[i].charm(kind) == horn.charm(kind) }
   }
 }
 
