@@ -1,9 +1,9 @@
 // The teacher's hints, from the gentlest to the plainest. He's never shown the true lengths, so he
 // can only say what the player could have worked out.
 import ./horns { Charm, Kind, Muddle, Pair }
-import ./insights { Fact, Share, facts, patterns }
+import ./insights { Fact, Share, facts, is_true_of, patterns }
 import ./lessons { Lesson }
-import ./morning { Clue }
+import ./morning { Clue, Morning }
 import ./reasoning { advise, possible }
 import ./roof { can_build }
 
@@ -58,13 +58,31 @@ fn describe_pattern(pattern: [Share]) -> Text {
 
 // At most one fact for each kind, which comes from the last clue if it can.
 fn newest_facts(lesson: Lesson, clues: [Clue]) -> List<Fact> {
+  claim every muddle in lesson.muddles() {
+    if every clue in clues { muddle.rings(clue.pair) == clue.rings } {
+      every fact in result { is_true_of(fact, muddle) }
+    }
+  }
+
   (muddles, charms) = (lesson.muddles(), Charm.all[..2 * lesson.pair_count])
   obvious = facts(muddles, charms)
   earlier = facts(possible(muddles, clues[..clues.size - 1]), charms)
   learned = facts(possible(muddles, clues), charms).filter(fact => not obvious.has(fact))
-  Kind.all.filter_map(
-    kind => learned.filter(fact => fact.kind == kind).min_by(fact => (earlier.has(fact), fact.gap))
-  )
+  Kind.all.filter_map(kind => newest_of_kind(kind, learned, earlier))
+}
+
+fn newest_of_kind(kind: Kind, learned: [Fact], earlier: [Fact]) -> Fact? {
+  claim if result is some(fact) { learned.has(fact) }
+
+  learned.filter(fact => fact.kind == kind).min_by(fact => (earlier.has(fact), fact.gap))
+}
+
+// Whatever he called certain, after any of a morning's trials, is borne out by daylight.
+pub proof fn certain_facts_are_borne_out(morning: Morning, measured: Muddle, trials: Int) {
+  require morning.revealed() == measured and 1 <= trials <= morning.clues.size
+  claim if newest_facts(morning.lesson, morning.clues[..trials]) returns told {
+    every fact in told { is_true_of(fact, measured) }
+  }
 }
 
 fn describe_fact(fact: Fact) -> Text {

@@ -5,6 +5,12 @@ import ./horns { Charm, Kind, Muddle, Pair, Section }
 // Two sections of one kind are `gap` fingers apart. Like the tea, this doesn't say which is longer.
 pub data Fact { kind: Kind, first: Charm, second: Charm, gap: Int }
 
+pub spec fn is_true_of(fact: Fact, muddle: Muddle) -> Bool {
+  first = muddle.fingers(Section { kind: fact.kind, charm: fact.first })
+  second = muddle.fingers(Section { kind: fact.kind, charm: fact.second })
+  first + fact.gap == second or second + fact.gap == first
+}
+
 fn difference(muddle: Muddle, kind: Kind, first: Charm, second: Charm) -> Int {
   Int(muddle.fingers(Section { kind, charm: first }))
     - muddle.fingers(Section { kind, charm: second })
@@ -13,11 +19,7 @@ fn difference(muddle: Muddle, kind: Kind, first: Charm, second: Charm) -> Int {
 // The facts about `charms` that all the muddles agree on.
 pub fn facts(muddles: [Muddle], charms: [Charm]) -> List<Fact> {
   claim every fact in result {
-    every muddle in muddles {
-      first = muddle.fingers(Section { kind: fact.kind, charm: fact.first })
-      second = muddle.fingers(Section { kind: fact.kind, charm: fact.second })
-      first + fact.gap == second or second + fact.gap == first
-    }
+    every muddle in muddles { is_true_of(fact, muddle) }
   }
 
   sample = muddles.first() else return []

@@ -22,6 +22,8 @@ pub type Morning {
     every earlier in 0..later { not @clues[earlier].pair.has_same_horns(@clues[later].pair) }
   }
   claim @roof.pair_count() == @lesson.pair_count
+  // The teacher reasons from this list, so what he finds of all that fit the clues is true today.
+  claim @lesson.muddles().has(@muddle)
 
 pub fn Morning.new(lesson: Lesson, seed: Int) -> Morning {
   claim result.lesson == lesson and result.muddle == lesson.deal(seed)
