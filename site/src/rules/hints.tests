@@ -1,3 +1,5 @@
+import random
+import ./horns { Horn }
 import ./roof { Roof }
 
 fn opening(rings: Int) -> Clue { Clue { pair: Roof(1).pair(0), rings } }
@@ -52,4 +54,171 @@ test "he'd sooner tell what the last clue added than what was known before it" {
   roof.swap(:bell, :sun, :leaf)
   certain = hints(:twins, [opening(5), Clue { pair: roof.pair(0), rings: 2 }])[1]
   expect certain.words.ends_with("The sun and drop bells are the same length.")
+}
+
+// The rest of this file reads his words back, and judges them by looking at every muddle. It uses
+// nothing from reasoning.stet or insights.stet, so that it can't share their mistakes.
+
+fn gap(muddle: Muddle, kind: Kind, first: Charm, second: Charm) -> Int {
+  lengths = [muddle.mouths, muddle.middles, muddle.bells][Int(kind)]
+  Int(lengths[Int(first)]) - lengths[Int(second)]
+}
+
+fn kind_named(plural: Str) -> Kind {
+  Kind.all.first_where(kind => "{kind.name}s" == plural) else panic("that's no kind of section")
+}
+
+// What the mouths, the middles and the bells each add to the rings.
+type Way = [Int; 3]
+
+// The tea can't tell a way from its opposite, so the greater of the two stands for both.
+fn either_way_round(way: Way) -> Way {
+  if (way[0], way[1], way[2]) < (0, 0, 0) { [-way[0], -way[1], -way[2]] } else { way }
+}
+
+fn read_way(words: Str) -> Way {
+  var way = [0, 0, 0]
+  if words == "that each section lay beside its twin" { return way }
+  for share in "plus {words}".split_text(", ") {
+    [sign, count, "from", "the", plural] = share.split(' ').list() else panic("that's no share")
+    rings = count.parse_digits(10) else panic("that's no count")
+    expect rings > 0 and (sign == "plus" or sign == "less")
+    way[Int(kind_named(plural))] += if sign == "plus" { rings } else { -rings }
+  }
+
+  way
+}
+
+fn check_ways(words: Str, clue: Clue, left: [Muddle]) {
+  (upper, lower) = (clue.pair.upper, clue.pair.lower)
+  var untold = Set.of(left.map(muddle => either_way_round([
+    gap(muddle, :mouth, upper.mouth, lower.mouth),
+    gap(muddle, :middle, upper.middle, lower.middle),
+    gap(muddle, :bell, upper.bell, lower.bell),
+  ])))
+  beginning = if untold.size == 1 { "can mean only one thing: " } else { "could mean " }
+  ending = if untold.size > 3 { "; and there are other ways." } else { "." }
+  listed = words.strip_prefix("The last medallion {beginning}")?.strip_suffix(ending)
+    else panic("he's wrong about how many ways there are")
+
+  var told = List<Way>()
+  for way in listed.split_text("; or ") { told.push(read_way(way)) }
+  expect told.size == min(untold.size, 3)
+  for way in told {
+    expect way.sum() == clue.rings
+    expect untold.has(either_way_round(way))
+    _ = untold.swap_remove(either_way_round(way))
+  }
+}
+
+fn certain_gap(muddles: [Muddle], kind: Kind, first: Charm, second: Charm) -> Int? {
+  apart = gap(muddles[0], kind, first, second).abs()
+  if muddles.all(muddle => gap(muddle, kind, first, second).abs() == apart) { apart } else { none }
+}
+
+// Each true thing that he could say of one kind, leaving out what was known before any trial.
+fn true_sentences(lesson: Lesson, kind: Kind, all: [Muddle], left: [Muddle]) -> List<Text> {
+  distances = [
+    "the same length", "1 finger apart", "2 fingers apart", "3 fingers apart", "4 fingers apart",
+  ]
+  charms = Charm.all[..2 * lesson.pair_count]
+  var sentences = List<Text>()
+  for i, first in charms {
+    for second in charms[i + 1..] {
+      apart = certain_gap(left, kind, first, second) else continue
+      if certain_gap(all, kind, first, second) is not none { continue }
+      sentences.push(" The {first.name} and {second.name} {kind.name}s are {distances[apart]}.")
+    }
+  }
+
+  sentences
+}
+
+// He says one true thing about each kind of which anything has been learned, and no more.
+fn check_certainties(told: [Hint], lesson: Lesson, all: [Muddle], left: [Muddle]) {
+  var sentences = ""
+  for kind in Kind.all {
+    choices = true_sentences(lesson, kind, all, left)
+    if choices.is_empty() { continue }
+    sentences.add(
+      choices.first_where(choice => told.any(hint => hint.words.contains(choice)))
+        else panic("he says nothing true of this kind")
+    )
+  }
+
+  if sentences.is_empty() {
+    expect told.is_empty()
+  } else {
+    expect told == [Hint { words: "This much is certain.{sentences}" }]
+  }
+}
+
+// Whether the sections that aren't in `used` make pairs that agree in all of `left`.
+fn can_be_sure(charms: [Charm], left: [Muddle], used: [Horn]) -> Bool {
+  var horns = List<Horn>()
+  for mouth in charms.filter(charm => used.all(horn => horn.mouth != charm)) {
+    for middle in charms.filter(charm => used.all(horn => horn.middle != charm)) {
+      for bell in charms.filter(charm => used.all(horn => horn.bell != charm)) {
+        horns.push(Horn { mouth, middle, bell })
+      }
+    }
+  }
+
+  for upper in horns.filter(horn => horn.mouth == horns[0].mouth) {
+    for lower in horns {
+      if upper.mouth == lower.mouth or upper.middle == lower.middle or upper.bell == lower.bell {
+        continue
+      }
+
+      if left.all(muddle => muddle.length(upper) == muddle.length(lower))
+          and can_be_sure(charms, left, used + [upper, lower]) {
+        return true
+      }
+    }
+  }
+
+  horns.is_empty()
+}
+
+fn check_next_step(hint: Hint, morning: Morning, left: [Muddle]) {
+  pair_count = morning.lesson.pair_count
+  is_sure = can_be_sure(Charm.all[..2 * pair_count], left, [])
+  if not is_sure and morning.trials_left() > 0 {
+    [pair] = hint.pairs else panic("he should point at one pair")
+    expect hint.words.starts_with("Try {pair.name()}.")
+    expect left.any(muddle => muddle.rings(pair) != left[0].rings(pair))
+    return
+  }
+
+  expect hint.pairs.size == pair_count
+  expect Set.of(hint.pairs.flat_map(pair => pair.sections())).size == 6 * pair_count
+  wins = left.count(muddle => hint.pairs.all(pair => muddle.rings(pair) == 0))
+  if is_sure {
+    expect hint.words.ends_with("without another trial.") and wins == left.size
+  } else {
+    expect hint.words.ends_with("only a guess.") and wins > 0
+  }
+}
+
+fn check_hints(morning: Morning, all: [Muddle]) {
+  left = all.filter(muddle => morning.clues.all(clue => muddle.rings(clue.pair) == clue.rings))
+  told = hints(morning.lesson, morning.clues)
+  check_ways(told[0].words, morning.clues[morning.clues.size - 1], left)
+  check_certainties(told[1..told.size - 1], morning.lesson, all, left)
+  check_next_step(told[told.size - 1], morning, left)
+}
+
+test "all that he says is true, and as much as can be known, however the tea is spent" (seed: Int) {
+  set_time_limit(120s)
+  lesson = each(Lesson.first, Lesson.twins, Lesson.festival, Lesson.heirlooms)
+  all = lesson.muddles()
+  charms = Charm.all[..2 * lesson.pair_count]
+  var morning = Morning(lesson, seed), rng = random.new(seed)
+  while morning.trials_left() > 0 {
+    kind = Kind.all[rng.below(3)]
+    morning.swap(kind, charms[rng.below(charms.size)], charms[rng.below(charms.size)])
+    warmth = morning.trials_left()
+    morning.sound(rng.below(lesson.pair_count))
+    if morning.trials_left() < warmth { check_hints(morning, all) }
+  }
 }
