@@ -30,16 +30,60 @@ pub Diary is Json
 
 pub fn replay(start: Morning, moves: [Move]) -> Morning {
   var morning = start
-  for move in moves {
-    match move {
-      :swap(kind, first, second) => morning.swap(kind, first, second)
-      :lay_out(pair) => morning.lay_out(pair)
-      :sound(mat) => if 0 <= mat < morning.roof.pair_count() { morning.sound(mat) }
-      :greet_sunrise => morning.greet_sunrise()
-    }
-  }
-
+  for move in moves { play(edit morning, move) }
   morning
+}
+
+fn play(edit morning: Morning, move: Move) {
+  match move {
+    :swap(kind, first, second) => morning.swap(kind, first, second)
+    :lay_out(pair) => morning.lay_out(pair)
+    :sound(mat) => if 0 <= mat < morning.roof.pair_count() { morning.sound(mat) }
+    :greet_sunrise => morning.greet_sunrise()
+  }
+}
+
+// All that the page can read of two mornings is the same, though their muddles may differ.
+spec fn look_alike(one: Morning, other: Morning) -> Bool {
+  one.lesson == other.lesson
+    and identical(one.roof, other.roof)
+    and identical(one.clues, other.clues)
+    and one.is_over == other.is_over
+}
+
+// Before sunrise, asking a morning a question tells nothing of its muddle.
+pub proof fn answers_keep_the_secret(one: Morning, other: Morning) {
+  require look_alike(one, other) and not one.is_over
+  claim one.trials_left() == other.trials_left() and one.is_won() == other.is_won()
+  claim one.revealed() == other.revealed() and one.sunrise_call() == other.sunrise_call()
+}
+
+// Nor does making a move, except by the number of rings on a new medallion. Nothing calls this: a
+// claim can't make a move itself.
+pub fn moves_keep_the_secret(
+  edit one: Morning,
+  edit other: Morning,
+  move: Move,
+) -> ProofOnly<Bool> {
+  proved require look_alike(one, other)
+  claim result
+
+  trials = one.clues.size
+  play(edit one, move)
+  play(edit other, move)
+  proof_only(
+    look_alike(one, other) or (move is :sound(_) and differ_by_last_rings(one, other, trials))
+  )
+}
+
+spec fn differ_by_last_rings(one: Morning, other: Morning, trials: Int) -> Bool {
+  one.lesson == other.lesson
+    and identical(one.roof, other.roof)
+    and one.is_over == other.is_over
+    and one.clues.size == trials + 1
+    and other.clues.size == trials + 1
+    and one.clues[..trials] == other.clues[..trials]
+    and one.clues[trials].pair == other.clues[trials].pair
 }
 
 pub fn Diary.entry(self, id: MorningId) -> Entry {
