@@ -34,11 +34,14 @@ pub view Counsel() {
 // This stays one button as its job changes, so that it keeps the keyboard's focus.
 view HintButton() {
   live is_last = hinting.shown is not none and not hinting.has_more
+  live is_dimmed = game.stance != :resting or hinting.is_followed
 
-  <button
-    aria-disabled={game.stance != :resting or hinting.is_followed}
-    on.click={if @is_last { hinting.follow() } else { hinting.ask() }}
-  >
+  fn press() {
+    if @is_dimmed { return }
+    if @is_last { hinting.follow() } else { hinting.ask() }
+  }
+
+  <button aria-disabled={@is_dimmed} on.click={press()}>
     <Icon name={icons.message_circle}/>
     if @is_last {
       "Lay them out"
@@ -82,6 +85,7 @@ view Onward() {
 action call_sunrise() {
   skip if running
 
+  if game.stance != :resting { return }
   if not game.all_agree {
     is_sure = await dialog.confirm(
       "Greet the sunrise with these horns?",

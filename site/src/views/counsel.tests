@@ -72,3 +72,21 @@ test "a morning can still be won after the tea has gone cold" {
   expect tab.texts(css(".words h2")) == ["Matched in 3 trials."]
   expect said(tab).ends_with("cold as it is.")
 }
+
+// These buttons keep the focus while they're dimmed, so the browser still passes on a press.
+test "a dimmed button does nothing" {
+  tab = open_twins()
+  tab.click("Sound pair 1")
+  tab.press_in("Greet the sunrise", "enter")
+  expect tab.count(css("dialog")) == 0
+  tab.press_in("Ask for a hint", "enter")
+  expect tab.is_disabled("Ask for a hint")
+
+  wait(3s)
+  tab.click("Ask for a hint")
+  while tab.is_visible("Tell me more") { tab.click("Tell me more") }
+  tab.click("Lay them out")
+  saved = tab.stored(:local, "diary")
+  tab.press_in("Lay them out", "enter")
+  expect tab.stored(:local, "diary") == saved
+}
