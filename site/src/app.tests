@@ -118,3 +118,22 @@ test "pressing things at random breaks nothing" {
   set_time_limit(120s)
   open_twins().run_random_steps(60)
 }
+
+test "a tab that missed the sunrise can't win the morning back" {
+  (lost, asleep) = (open_twins(), open_twins(browser: "asleep"))
+  risk_sunrise(lost)
+  match_twins(asleep)
+  asleep.store(:local, "diary", lost.stored(:local, "diary"), is_heard: false)
+  risk_sunrise(asleep)
+  expect asleep.texts(css(".words h2")) == ["Not this morning."]
+  asleep.click(css(".which"))
+  expect (asleep.count(css(".lesson")), asleep.count(css(".wins"))) == (4, 0)
+}
+
+test "the largest morning number is dealt and kept exactly" {
+  tab = open_muted("/?lesson=twins&morning=9223372036854775807")
+  risk_sunrise(tab)
+  tab.visit("/")
+  expect tab.texts(css(".which")) == ["Two pairs · morning 9223372036854775807"]
+  expect tab.texts(css(".mark")).join(" ") == "+0 +2 +3 +1 +0 +0 +0 +0 +0 +1 +2 +3"
+}

@@ -29,6 +29,9 @@ pub Entry is Json
 pub Diary is Json
 
 pub fn replay(start: Morning, moves: [Move]) -> Morning {
+  claim result.lesson == start.lesson
+  claim result.is_over == (start.is_over or moves.has(:greet_sunrise))
+
   var morning = start
   for move in moves { play(edit morning, move) }
   morning
@@ -91,6 +94,8 @@ pub fn Diary.entry(self, id: MorningId) -> Entry {
 }
 
 pub fn Diary.write(edit self, id: MorningId, change: fn(edit Entry)) {
+  claim @won == old @won
+
   var entry = @entry(id)
   change(edit entry)
   @entries.retain(other => other.id != id)
@@ -99,6 +104,8 @@ pub fn Diary.write(edit self, id: MorningId, change: fn(edit Entry)) {
 }
 
 pub fn Diary.record_win(edit self, id: MorningId) {
+  claim @won == if old @won.has(id) { old @won } else { old @won + [id] }
+
   if not @won.has(id) { @won.push(id) }
 }
 

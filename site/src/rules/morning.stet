@@ -43,6 +43,11 @@ pub fn Morning.new(lesson: Lesson, seed: Int) -> Morning {
 pub fn Morning.trials_left(self) -> Int { @lesson.trials - @clues.size }
 
 pub fn rings_heard(clues: [Clue], pair: Pair) -> Int? {
+  claim (result is none) == every clue in clues { not clue.pair.has_same_horns(pair) }
+  claim if result is some(rings) {
+    any clue in clues { clue.pair.has_same_horns(pair) and clue.rings == rings }
+  }
+
   clues.first_where(clue => clue.pair.has_same_horns(pair))?.rings
 }
 
@@ -106,6 +111,16 @@ pub fn Morning.is_won(self) -> Bool {
   claim result == (@is_over and is_matched)
 
   @is_over and @roof.is_matched(@muddle)
+}
+
+// The page ends the morning without asking once every pair has been heard to agree.
+pub proof fn hearing_every_pair_agree_wins(morning: Morning) {
+  require morning.is_over
+  require every mat in 0..morning.lesson.pair_count {
+    rings_heard(morning.clues, morning.roof.pair(mat)) == 0
+  }
+
+  claim morning.is_won()
 }
 
 // By daylight, the sections can be measured.
