@@ -17,3 +17,9 @@ test "horns agree when their totals do, even if no two sections are alike" {
   pair = Pair { upper: suns.fitted(:mouth, :moon), lower: moons.fitted(:mouth, :sun) }
   expect muddle.rings(pair) == 0
 }
+
+// The hints' tests take these names on trust.
+test "a horn is named from its mouth to its bell, and the upper one comes first" {
+  pair = Pair { upper: suns.fitted(:mouth, :leaf).fitted(:bell, :drop), lower: moons }
+  expect pair.name() == "leaf-sun-drop with moon-moon-moon"
+}
