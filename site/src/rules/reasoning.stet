@@ -33,11 +33,7 @@ pub fn advise(lesson: Lesson, muddles: [Muddle]) -> Advice {
 
   var pair = doubtful_pair(start, muddles)
   for _ in 0..2 {
-    invariant can_build(pair, lesson.pair_count)
-
     for kind in Kind.all {
-      invariant can_build(pair, lesson.pair_count)
-
       choices = variations(pair, kind, start.horns)
       pair = choices.min_by(choice => doubt_left(choice, muddles)) else panic("a roof has horns")
     }
@@ -101,11 +97,7 @@ fn variations(pair: Pair, kind: Kind, horns: [Horn]) -> List<Pair> {
 
   var found = List<Pair>()
   for first in horns {
-    invariant every varied in found { is_variation(varied, pair, kind, horns) }
-
     for second in horns {
-      invariant every varied in found { is_variation(varied, pair, kind, horns) }
-
       if first == second { continue }
       found.push(Pair {
         upper: pair.upper.fitted(kind, first.charm(kind)),

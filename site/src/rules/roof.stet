@@ -130,7 +130,15 @@ pub fn Roof.lay_out(edit self, mat: Int, pair: Pair) {
   claim if can_build(pair, @pair_count()) { @pair(mat) == pair }
   claim leaves_the_rest(old self, self, mat, pair)
 
-  for kind in Kind.all {
+  for done, kind in Kind.all {
+    // A swap of one kind leaves the kinds that are done where they were put.
+    invariant every earlier: Kind {
+      if can_build(pair, @pair_count()) and Int(earlier) < done {
+        @horns[2 * mat].charm(earlier) == pair.upper.charm(earlier)
+          and @horns[2 * mat + 1].charm(earlier) == pair.lower.charm(earlier)
+      }
+    }
+
     @swap(kind, @pair(mat).upper.charm(kind), pair.upper.charm(kind))
     @swap(kind, @pair(mat).lower.charm(kind), pair.lower.charm(kind))
   }
@@ -160,6 +168,8 @@ pub fn Roof.nearest_mat(self, pair: Pair) -> Int {
   claim if can_build(pair, @pair_count()) { share_a_section(@pair(result), pair) }
 
   shared = @pairs().map(lying => pair.sections().count(section => lying.has(section)))
+
+  // Some mat has the upper mouth, so the best mat has at least one section.
   spec mouth = pair.upper.section(:mouth)
   prove pair.sections().has(mouth)
   prove if can_build(pair, @pair_count()) {
@@ -167,16 +177,10 @@ pub fn Roof.nearest_mat(self, pair: Pair) -> Int {
   }
 
   prove every i, horn in @horns {
-    if horn.has(mouth) { @pair(i / 2).has(mouth) }
-  }
-
-  prove every i, horn in @horns {
     if horn.has(mouth) { shared[i / 2] > 0 }
   }
 
   nearest = shared.find(shared.max() else 0) else panic("a roof has a mat")
-  prove if can_build(pair, @pair_count()) { shared[nearest] > 0 }
-  prove every section in pair.sections() { pair.has(section) }
   prove every section in pair.sections() {
     if @pair(nearest).has(section) { share_a_section(@pair(nearest), pair) }
   }
