@@ -25,22 +25,29 @@ It’s written in Stet, whose pages are experimental. It has been tried only in 
 A morning’s number is its seed, so an address such as `?lesson=festival&morning=12` deals the same puzzle to everyone. The browser keeps your wins, and the last hundred mornings that you played.
 
 ## The rules that it keeps
-These are **proved,** of the code in site/src/rules:
+These are **proved,** of the code in site/src/rules. A proof covers the calls that return, so that nothing panics or hangs is only tested. So is the page’s part: turning a press into the right move, and showing the answer.
 - The rings are the difference between two horns’ lengths, so the tea is still just when they agree.
 - The same two horns always make the same rings, and would if the other were the longer.
+- A morning begins before sunrise, with no clues, the horns in the order of their charms, and a pair that doesn’t match. Its muddle is its seed’s, and is on its lesson’s list.
+- Each of a morning’s sections is always in just one horn.
+- Before sunrise, a swap has its two sections change places, and moves no others.
+- Before sunrise, laying out two horns that can be built brings them to one mat. On the other mats only their sections move, and a mat that had none of them is left alone. The horns of every medallion and every hint can be built.
 - Every clue is true. Sounding new horns over warm tea adds just that clue. Sounding the same two again costs nothing, and cold tea gives no clues.
-- At sunrise, any arrangement that matches every pair wins, and no other does. A morning gives out its lengths only then, and no move changes it afterward.
-- No section is ever in two horns, and no morning is dealt already matched.
-- Every seed’s muddle is on its lesson’s list.
-- The teacher rules out just the muddles that contradict a clue, and a fact that he finds holds in all the rest. Passing him the right clues, and putting the facts into words, are only tested.
+- Before sunrise, a morning tells nothing of its muddle but the rings of each trial. If two mornings look alike, they give the same answers, and after the same move they can differ only in a new medallion’s rings. This covers the questions that a morning answers today, so add any new one to `answers_keep_the_secret`.
+- At sunrise, any arrangement that matches every pair wins, and no other does. So hearing every pair agree is enough. A morning gives out its lengths only then, and no move changes it afterward.
+- The sunrise call gives each pair’s true rings in turn, and stops at the first that disagrees. It ends in still tea just when the morning is won.
+- The teacher rules out just the muddles that contradict a clue. A fact that he picks as certain holds in all the rest, and so in the real morning. Putting it into words, and that he finds one whenever he could, are only tested.
 
 When he says that you know enough, his arrangement is **checked on every call** against all the muddles that are left.
 
+The **compiler** lets only a morning deal a muddle, and only a replay of moves sound a pair or bring the sunrise (package.stet). So a view can’t work the lengths out from the morning’s number.
+
 These are **only tested:**
-- Each morning can be reasoned out before the tea cools. One test follows the teacher’s advice from the first trial through every muddle on all four lists, which is where the table’s last column comes from. Someone who spends trials badly can still run out, and he then says that he’s guessing.
+- Each morning can be reasoned out before the tea cools. One test plays all 9,952 muddles as real mornings: it takes the plainest hint, lays its horns out, sounds them, and wins at sunrise. That’s where the table’s last column comes from. Someone who spends trials badly can still run out, and he then says that he’s guessing.
+- What the teacher says. Random mornings of each lesson are played until the tea is cold, and after each trial his words are read back and compared with a plain search of the muddles. That covers the ways that the rings could have been made, what’s certain, and whether you know enough.
+- The page gives nothing away before sunrise. Two tabs make the same moves in muddles that give the same clues: either long and short are reversed, or the same horns would win in one and lose in the other. Their words and labels are compared after each step, and the reversal is tried in each lesson. Their drawings are compared at a few moments of “Two pairs”, by a list of attributes.
 - The lists have every muddle, and a seed goes on dealing the same one.
-- A swap moves the two sections that were picked.
-- Chalk, the hints’ patterns, saving, and playing in two tabs at once.
+- Chalk, saving, and playing in two tabs at once.
 - All that’s drawn and said. Page tests read back the rings in the bowl and the medallions, the charms, the totals and the smile.
 
 The horns’ sound is made from the ring count alone. A test plays it, but nothing checks how it sounds.
