@@ -44,6 +44,33 @@ test "when the tea is cold, he asks for no more trials, and owns up to a guess" 
   expect hints(:twins, List.filled(8, opening(3))).last() == hint
 }
 
+fn horn_named(name: Str) -> Horn {
+  charms = name.split('-').list().map(word => Charm.from_name(word) else panic("that's no charm"))
+  Horn { mouth: charms[0], middle: charms[1], bell: charms[2] }
+}
+
+test "he never guesses the horns as they were found, which always lose" {
+  var morning = Morning(:twins, 2)
+  for (upper, lower) in [
+    ("moon-leaf-drop", "sun-moon-leaf"),
+    ("moon-drop-drop", "sun-moon-leaf"),
+    ("moon-drop-drop", "sun-sun-leaf"),
+    ("sun-drop-drop", "leaf-sun-leaf"),
+    ("sun-drop-drop", "leaf-moon-leaf"),
+    ("leaf-sun-drop", "sun-leaf-moon"),
+    ("moon-sun-moon", "leaf-moon-leaf"),
+    ("drop-sun-leaf", "moon-leaf-drop"),
+  ] {
+    pair = Pair { upper: horn_named(upper), lower: horn_named(lower) }
+    morning.lay_out(pair)
+    morning.sound(morning.roof.nearest_mat(pair))
+  }
+
+  guess = hints(:twins, morning.clues).last() else panic("he has nothing to say")
+  expect guess.words.ends_with("only a guess.")
+  expect not guess.pairs.all(pair => Roof(2).has(pair))
+}
+
 test "the plainest hint names the horns that it points at" {
   hint = hints(:first, [])[1]
   expect hint.words == "Try {hint.pairs[0].name()}. Those two would tell us a good deal."
