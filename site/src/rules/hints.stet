@@ -5,17 +5,35 @@ import ./insights { Fact, Share, facts, is_true_of, patterns }
 import ./lessons { Lesson }
 import ./morning { Clue, Morning }
 import ./reasoning { advise, possible }
-import ./roof { can_build }
+import ./roof { Roof, can_build }
 
 const patterns_told = 3
 
 // `pairs` has any horns that he points at.
 pub data Hint { words: Text, pairs: List<Pair> = [] }
 
+// A real morning with these clues could have this muddle.
+spec fn could_be_today(muddle: Muddle, lesson: Lesson, clues: [Clue]) -> Bool {
+  not Roof(lesson.pair_count).is_matched(muddle)
+    and every clue in clues { muddle.rings(clue.pair) == clue.rings }
+}
+
+spec fn would_win(hint: Hint, lesson: Lesson, muddle: Muddle) -> Bool {
+  hint.pairs.size == lesson.pair_count and every pair in hint.pairs { muddle.rings(pair) == 0 }
+}
+
 pub fn hints(lesson: Lesson, clues: [Clue]) -> List<Hint> {
   // He never points at horns that the player can't fit together.
   claim every hint in result {
     every pair in hint.pairs { can_build(pair, lesson.pair_count) }
+  }
+
+  // Once the tea is cold, his last hint has horns for every mat, and they stand a chance.
+  claim if clues.size >= lesson.trials
+      and any muddle in lesson.muddles() { could_be_today(muddle, lesson, clues) } {
+    result.last() is some(plainest) and any muddle in lesson.muddles() {
+      could_be_today(muddle, lesson, clues) and would_win(plainest, lesson, muddle)
+    }
   }
 
   muddles = possible(lesson.muddles(), clues)
@@ -96,6 +114,13 @@ fn describe_fact(fact: Fact) -> Text {
 }
 
 fn next_step(lesson: Lesson, muddles: [Muddle], is_warm: Bool) -> Hint {
+  spec as_found = Roof(lesson.pair_count)
+  claim if not is_warm and any muddle in muddles { not as_found.is_matched(muddle) } {
+    any muddle in muddles {
+      not as_found.is_matched(muddle) and would_win(result, lesson, muddle)
+    }
+  }
+
   match advise(lesson, muddles) {
     :finish(roof) => Hint {
       words: "The cloth already holds all that you need. There’s a way to match every pair without another trial.",
