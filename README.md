@@ -37,6 +37,7 @@ These are **proved,** of the code in site/src/rules. A proof covers the calls th
 - At sunrise, any arrangement that matches every pair wins, and no other does. So hearing every pair agree is enough. A morning gives out its lengths only then, and no move changes it afterward.
 - The sunrise call gives each pair’s true rings in turn, and stops at the first that disagrees. It ends in still tea just when the morning is won.
 - The teacher rules out just the muddles that contradict a clue. A fact that he picks as certain holds in all the rest, and so in the real morning. Putting it into words, and that he finds one whenever he could, are only tested.
+- Once the tea is cold, his last hint has horns for every mat, and they stand a chance: they win in some muddle that fits the cloth and doesn’t begin matched. It needn’t be the likeliest.
 
 When he says that you know enough, his arrangement is **checked on every call** against all the muddles that are left.
 

@@ -131,7 +131,11 @@ fn next_step(lesson: Lesson, muddles: [Muddle], is_warm: Bool) -> Hint {
       pairs: [pair],
     }
     :sound(_) => {
-      :finish(roof) = advise(lesson, muddles[..1]) else panic("one muddle leaves no doubt")
+      // No morning begins with its pairs matched, so it's no use supposing that this one did.
+      start = Roof(lesson.pair_count)
+      supposed = muddles.first_where(muddle => not start.is_matched(muddle))
+        else panic("today’s muddle fits the clues")
+      :finish(roof) = advise(lesson, [supposed]) else panic("one muddle leaves no doubt")
       Hint {
         words: "The cloth leaves room for doubt. I can show you a way that fits it, but that’s only a guess.",
         pairs: roof.pairs(),
