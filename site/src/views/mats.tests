@@ -1,4 +1,4 @@
-import test_tabs { css }
+import test_tabs { css, wait }
 import ../helpers { charms_on, open_twins, sound, swap }
 
 with test_tabs
@@ -52,4 +52,13 @@ test "Escape gives up a drag" {
   tab.pointer_up()
   expect tab.count(css(".fits, .carried")) == 0
   expect charms_on(tab, 1) == "sun sun sun moon moon moon"
+}
+
+test "a slow tap on the second section still swaps the two" {
+  tab = open_twins()
+  tab.tap("sun bell")
+  tab.finger_down("moon bell", 20.0, 20.0)
+  wait(400ms)
+  tab.finger_up()
+  expect charms_on(tab, 1) == "sun sun moon moon moon sun"
 }
