@@ -1,4 +1,4 @@
-import test_tabs { css, wait }
+import test_tabs { BrowserTab, css, wait }
 import ../helpers { charms_on, open_twins, sound, swap }
 
 with test_tabs
@@ -61,4 +61,49 @@ test "a slow tap on the second section still swaps the two" {
   wait(400ms)
   tab.finger_up()
   expect charms_on(tab, 1) == "sun sun moon moon moon sun"
+}
+
+type Press = click | unsteady_click | tap | slow_tap
+
+fn Press.make(self, tab: BrowserTab, section: Str) {
+  match self {
+    :click => tab.click(section)
+    :unsteady_click => {
+      tab.point_at(section, 20.0, 20.0)
+      tab.pointer_down()
+      tab.point_at(section, 35.0, 20.0)
+      tab.pointer_up()
+    }
+    :tap => tab.tap(section)
+    :slow_tap => {
+      tab.finger_down(section, 20.0, 20.0)
+      wait(400ms)
+      tab.finger_up()
+    }
+  }
+}
+
+test "however a section is pressed, it does what the keyboard would" {
+  set_time_limit(120s)
+  press = each(Press.click, Press.unsteady_click, Press.tap, Press.slow_tap)
+  (tab, typist) = (open_twins(), open_twins(browser: "typist"))
+
+  // In turn, the hand holds nothing, the same section, nothing, another kind, and the same kind.
+  for section in ["sun mouth", "sun mouth", "moon middle", "sun bell", "drop bell"] {
+    press.make(tab, section)
+    typist.press_in(section, "enter")
+    expect tab.screen() == typist.screen()
+  }
+
+  expect charms_on(tab, 1) == "sun sun drop moon moon moon"
+}
+
+test "a section that's carried off and brought back swaps with nothing" {
+  tab = open_twins()
+  tab.click("sun bell")
+  tab.point_at("moon bell", 20.0, 20.0)
+  tab.pointer_down()
+  for section in ["drop bell", "moon bell"] { tab.point_at(section, 20.0, 20.0) }
+  tab.pointer_up()
+  expect charms_on(tab, 1) == "sun sun sun moon moon moon"
 }
