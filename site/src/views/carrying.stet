@@ -7,22 +7,42 @@ import ../rules/horns { Charm, Section }
 
 live drag = dragging.drag<Section>(
   on.lift: lift(value),
-  on.follow: {},
+  on.follow: follow(),
   on.drop: let_go(),
   on.cancel: game.put_down(),
 )
 
 pub live is_dragging = @drag.is_lifted
 
+// A slow or unsteady press begins a drag too. So what was in hand is only set aside, until the
+// pointer leaves the section that was pressed.
+var set_aside: Section? = none
+
 pub fn press(section: Section, event: PointerEvent) { @drag.begin(section, event.handle) }
 
-fn lift(section: Section) {
+fn hold(section: Section?) {
   game.put_down()
-  game.pick(section)
+  if section is some(wanted) { game.pick(wanted) }
+}
+
+fn lift(section: Section) {
+  @set_aside = game.held
+  hold(section)
+  follow()
+}
+
+fn follow() {
+  if game.held is some(held) and not is_under_pointer(held) { @set_aside = none }
 }
 
 fn let_go() {
   held = game.held else return
+  if is_under_pointer(held) {
+    // The browser's click comes next, and does the picking.
+    hold(@set_aside)
+    return
+  }
+
   others = Charm.all.map(charm => Section { ..held, charm })
   if others.first_where(other => is_under_pointer(other)) is some(target) {
     game.pick(target)
