@@ -1,5 +1,5 @@
 import test_tabs { BrowserTab, css, wait }
-import ../helpers { charms_on, open_twins, sound, swap }
+import ../helpers { charms_on, open_muted, open_twins, sound, swap }
 
 with test_tabs
 
@@ -106,4 +106,27 @@ test "a section that's carried off and brought back swaps with nothing" {
   for section in ["drop bell", "moon bell"] { tab.point_at(section, 20.0, 20.0) }
   tab.pointer_up()
   expect charms_on(tab, 1) == "sun sun sun moon moon moon"
+}
+
+// On a phone, the mats scroll up behind the picture.
+fn open_scrolled(pixels: F64) -> BrowserTab {
+  tab = open_muted("/?lesson=festival&morning=1")
+  tab.resize(360, 700)
+  tab.scroll_by(css(".scene"), 0.0, pixels)
+  wait(1s)
+  tab
+}
+
+fn carry(tab: BrowserTab, section: Str, to: Str) {
+  tab.point_at(section, 20.0, 10.0)
+  tab.pointer_down()
+  tab.point_at(to, 20.0, 10.0)
+  tab.pointer_up()
+}
+
+test "a section that's dropped on the picture goes back" {
+  tab = open_scrolled(2000.0)
+  expect tab.bounding_box("moon bell").overlaps(tab.bounding_box(css(".scene")))
+  carry(tab, "peak bell", "moon bell")
+  expect charms_on(tab, 3) == "star star star peak peak peak"
 }
