@@ -130,3 +130,16 @@ test "a section that's dropped on the picture goes back" {
   carry(tab, "peak bell", "moon bell")
   expect charms_on(tab, 3) == "star star star peak peak peak"
 }
+
+test "wherever the mats are scrolled to, a drop swaps just with a section that's in sight" {
+  set_time_limit(120s)
+  tab = open_scrolled(each(300.0, 400.0, 2000.0))
+  scene = tab.bounding_box(css(".scene"))
+  var carried = "drop"
+  for target in ["sun", "moon", "leaf"] {
+    is_in_sight = tab.bounding_box("{target} bell").y + 10.0 > scene.y + scene.height
+    carry(tab, "{carried} bell", "{target} bell")
+    if is_in_sight { carried = target }
+    expect charms_on(tab, 2).ends_with("drop drop {carried}")
+  }
+}
