@@ -51,8 +51,13 @@ fn let_go() {
   }
 }
 
+// In a narrow window, the picture may be covering the section.
 fn is_under_pointer(section: Section) -> Bool {
-  box = page.rect(".piece[aria-label='{section.name()}']") else return false
+  has_pointer(".piece[aria-label='{section.name()}']") and not has_pointer(".scene")
+}
+
+fn has_pointer(selector: Str) -> Bool {
+  box = page.rect(selector) else return false
   box.x <= @drag.pointer.x <= box.x + box.width and box.y <= @drag.pointer.y <= box.y + box.height
 }
 
