@@ -1,5 +1,5 @@
 import test_tabs { css, wait }
-import ./helpers { charms_on, match_twins, open_muted, open_twins, risk_sunrise, sound, swap }
+import ./helpers { charms_on, match_twins, open_muted, open_twins, risk_sunrise, said, sound, swap }
 
 with test_tabs
 
@@ -128,6 +128,22 @@ test "a tab that missed the sunrise can't win the morning back" {
   expect asleep.texts(css(".words h2")) == ["Not this morning."]
   asleep.click(css(".which"))
   expect (asleep.count(css(".lesson")), asleep.count(css(".wins"))) == (4, 0)
+}
+
+test "a tab that missed a swap doesn't lose the morning with horns that it never showed" {
+  (asleep, awake) = (open_twins(), open_twins(browser: "awake"))
+  for tab in [asleep, awake] {
+    match_twins(tab)
+    for pair in 1..=2 { sound(tab, pair) }
+  }
+
+  swap(awake, "bell", "sun", "moon")
+  asleep.store(:local, "diary", awake.stored(:local, "diary"), is_heard: false)
+  expect said(asleep).contains("Now we can greet the sunrise")
+  asleep.click("Greet the sunrise")
+  wait(10s)
+  expect asleep.texts(css(".words h2")).is_empty()
+  expect charms_on(asleep, 1) == charms_on(awake, 1)
 }
 
 test "the largest morning number is dealt and kept exactly" {
