@@ -1,4 +1,4 @@
-import test_tabs { css, wait }
+import test_tabs { BrowserTab, css, wait }
 import ./helpers { charms_on, match_twins, open_muted, open_twins, risk_sunrise, said, sound, swap }
 
 with test_tabs
@@ -144,6 +144,36 @@ test "a tab that missed a swap doesn't lose the morning with horns that it never
   wait(10s)
   expect asleep.texts(css(".words h2")).is_empty()
   expect charms_on(asleep, 1) == charms_on(awake, 1)
+}
+
+type Deed = swap | lay_out | sound | greet_sunrise
+
+fn act(tab: BrowserTab, deed: Deed) {
+  match deed {
+    :swap => swap(tab, "mouth", "sun", "drop")
+    :lay_out => tab.click(css(".panel"))
+    :sound => sound(tab, 2)
+    :greet_sunrise => risk_sunrise(tab)
+  }
+}
+
+fn roof_and_cloth(tab: BrowserTab) -> List<Text> {
+  [charms_on(tab, 1), charms_on(tab, 2)] + tab.texts(css(".panel .count, .warmth, .words h2"))
+}
+
+test "a tab that missed any move catches up, in place of making one of its own" {
+  set_time_limit(120s)
+  (asleep, awake) = (open_twins(), open_twins(browser: "awake"))
+  for tab in [asleep, awake] {
+    sound(tab, 1)
+    swap(tab, "bell", "sun", "leaf")
+  }
+
+  act(awake, each(Deed.all))
+  asleep.store(:local, "diary", awake.stored(:local, "diary"), is_heard: false)
+  act(asleep, each(Deed.all))
+  expect asleep.stored(:local, "diary") == awake.stored(:local, "diary")
+  expect roof_and_cloth(asleep) == roof_and_cloth(awake)
 }
 
 test "the largest morning number is dealt and kept exactly" {
