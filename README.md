@@ -22,7 +22,7 @@ It’s written in Stet, whose pages are experimental. It has been tried only in 
 | The festival | 6 | 8,000 | 14 | 7 |
 | The old horns | 4 | 1,728 | 12 | 5 |
 
-A morning’s number is its seed, so an address such as `?lesson=festival&morning=12` deals the same puzzle to everyone. The browser keeps your wins, and the last hundred mornings that you played.
+A morning’s number is its seed, so an address such as `?lesson=festival&morning=12` deals the same puzzle to everyone. The browser keeps your wins, and the last hundred mornings that you played. Two tabs on one morning share it. If a tab has missed the other’s move, its next move only brings it up to date.
 
 ## The rules that it keeps
 These are **proved,** of the code in site/src/rules. A proof covers the calls that return, so that nothing panics or hangs is only tested. So is the page’s part: turning a press into the right move, and showing the answer.

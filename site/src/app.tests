@@ -98,6 +98,15 @@ test "the game can be played when the diary is damaged and nothing can be saved"
   expect tab.texts(css(".panel .count")) == ["still"]
 }
 
+test "moves that couldn't be saved aren't taken for another tab's" {
+  tab = open_twins()
+  sound(tab, 1)
+  tab.set_storage_full(true)
+  match_twins(tab)
+  sound(tab, 1)
+  expect tab.texts(css(".panel .count")) == ["5 rings", "still"]
+}
+
 test "a digit sounds its pair, unless there's no such pair or the monks are busy" {
   tab = open_twins()
   for digit in ["3", "2", "1"] { tab.press(digit) }

@@ -19,7 +19,8 @@ live saved = storage.slot("diary", Diary {}, on.outside_change: settle())
 pub live diary: Diary = @saved.value
 pub live id: MorningId = address.current() else @diary.latest()
 live dealt = Morning(@id.lesson, @id.number)
-pub live morning: Morning = replay(@dealt, @diary.entry(@id).moves)
+live moves = @diary.entry(@id).moves
+pub live morning: Morning = replay(@dealt, @moves)
 pub live chalk: Chalk = @diary.entry(@id).chalk
 
 // What the monks took up last, and what they're doing with it.
@@ -60,9 +61,10 @@ fn settle() {
   @held = none
 }
 
-fn make(move: Move) {
-  today = @id
-  @saved.change(it => it.write(today, entry => entry.moves.push(move)))
+// Gives false if another tab has played on unheard. This one then just catches up.
+fn make(move: Move) -> Bool {
+  (today, seen) = (@id, @moves)
+  @saved.change(it => it.add_move(today, seen, move))
 }
 
 pub fn put_down() { @held = none }
@@ -70,16 +72,18 @@ pub fn put_down() { @held = none }
 pub fn pick(section: Section) {
   if @morning.is_over { return }
   if @held is some(first) and first.kind == section.kind {
-    if first != section { make(:swap(section.kind, first.charm, section.charm)) }
+    if first != section { _ = make(:swap(section.kind, first.charm, section.charm)) }
     @held = none
   } else {
     @held = section
   }
 }
 
-pub fn lay_out(pair: Pair) {
+pub fn lay_out(pairs: [Pair]) {
   @held = none
-  make(:lay_out(pair))
+  for pair in pairs {
+    if not make(:lay_out(pair)) { return }
+  }
 }
 
 pub fn advance_chalk(section: Section) {
@@ -91,14 +95,14 @@ pub fn sound(mat: Int) {
   if not @can_sound { return }
   pair = @morning.roof.pair(mat)
   is_new = rings_heard(@morning.clues, pair) is none
-  make(:sound(mat))
-  rings = rings_heard(@morning.clues, pair) else return
+  if not make(:sound(mat)) { return }
+  rings = rings_heard(@morning.clues, pair) else panic("warm tea gave no answer")
   perform([Clue { pair, rings }], is_new)
 }
 
 pub fn greet_sunrise() {
   if @morning.is_over { return }
-  make(:greet_sunrise)
+  if not make(:greet_sunrise) { return }
   today = @id
   if @morning.is_won() { @saved.change(it => it.record_win(today)) }
   perform(@morning.sunrise_call(), false)

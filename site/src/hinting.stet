@@ -25,7 +25,7 @@ pub fn ask() {
 
 pub fn follow() {
   hint = @shown else return
-  for pair in hint.pairs { game.lay_out(pair) }
+  game.lay_out(hint.pairs)
 }
 
 // He can point at only one pair at a time.

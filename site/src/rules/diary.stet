@@ -103,6 +103,16 @@ pub fn Diary.write(edit self, id: MorningId, change: fn(edit Entry)) {
   if @entries.size > mornings_kept { _ = @entries.remove(0) }
 }
 
+// A move means something only on the roof that it was chosen from, which `seen` led to.
+pub fn Diary.add_move(edit self, id: MorningId, seen: [Move], move: Move) -> Bool {
+  claim result == ((old self).entry(id).moves == seen)
+  claim if not result { identical(self, old self) }
+
+  if @entry(id).moves != seen { return false }
+  @write(id, entry => entry.moves.push(move))
+  true
+}
+
 pub fn Diary.record_win(edit self, id: MorningId) {
   claim @won == if old @won.has(id) { old @won } else { old @won + [id] }
 

@@ -36,7 +36,7 @@ view Panel(clue: Clue) {
     aria-label="{clue.pair.name()}: {words.rings(clue.rings)}{chalk_verdict(@fits_chalk)}"
     data-tip={if not game.morning.is_over { "Lay these two horns out again" }}
     disabled={game.morning.is_over}
-    on.click={game.lay_out(clue.pair)}
+    on.click={game.lay_out([clue.pair])}
   >
     <span class="stamp"><Medallion clue={clue}/></span>
     <strong class="count">{words.rings(clue.rings)}</strong>
