@@ -89,6 +89,14 @@ test "two tabs on different mornings keep to their own" {
   expect second.texts(css(".panel .count")) == ["5 rings"]
 }
 
+test "chalk on another morning doesn't take the section out of the hand" {
+  (tab, other) = (open_twins(), open_muted("/?lesson=first&morning=1"))
+  tab.press_in("sun bell", "enter")
+  other.click(css(".horn:nth-child(1) > :nth-child(1) .mark"))
+  tab.press_in("leaf bell", "enter")
+  expect charms_on(tab, 1) == "sun sun leaf moon moon moon"
+}
+
 test "the game can be played when the diary is damaged and nothing can be saved" {
   tab = open_twins()
   tab.store(:local, "diary", "not a diary")
