@@ -193,6 +193,18 @@ test "a tab that missed any move catches up, in place of making one of its own" 
   expect roof_and_cloth(asleep) == roof_and_cloth(awake)
 }
 
+test "another tab's move interrupts this one just when it's on the same morning" {
+  set_time_limit(120s)
+  number = each(1, 2)
+  (tab, other) = (open_twins(), open_muted("/?lesson=twins&morning={number}"))
+  for player in [other, tab, tab] { sound(player, 1) }
+  tab.press_in("sun bell", "enter")
+  act(other, each(Deed.all))
+  is_left_alone = number != 1
+  expect (tab.count(css(".piece[aria-pressed=true]")) == 1) == is_left_alone
+  expect said(tab).contains("The same two horns") == is_left_alone
+}
+
 test "the largest morning number is dealt and kept exactly" {
   tab = open_muted("/?lesson=twins&morning=9223372036854775807")
   risk_sunrise(tab)
