@@ -15,7 +15,7 @@ const blowing_time = 1500ms
 // `is_new` says that the horns earn a medallion, because they hadn't been heard before.
 pub data Trial { clue: Clue, is_new: Bool }
 
-live saved = storage.slot("diary", Diary {}, on.outside_change: settle())
+live saved = storage.slot("diary", Diary {}, on.outside_change: catch_up())
 pub live diary: Diary = @saved.value
 pub live id: MorningId = address.current() else @diary.latest()
 live dealt = Morning(@id.lesson, @id.number)
@@ -29,6 +29,9 @@ pub var stance = Stance.resting
 
 // The section in the novice's hand, which is waiting for another to change places with.
 pub var held: Section? = none
+
+// The moves that those three belong to. `moves` runs ahead of them when another tab plays on.
+var known_moves: List<Move> = []
 
 // A move counts from the moment that it's made, but what it tells isn't shown until the note ends.
 pub live stamped: List<Clue> =
@@ -52,6 +55,8 @@ task open_morning {
   if address.current() is none { router.replace(address.of(@id)) }
 }
 
+fn catch_up() { if @moves != @known_moves { settle() } }
+
 // Drops whatever was going on, because it belonged to a morning that has changed.
 fn settle() {
   perform.stop()
@@ -59,12 +64,15 @@ fn settle() {
   @trial = none
   @stance = :resting
   @held = none
+  @known_moves = @moves
 }
 
 // Gives false if another tab has played on unheard. This one then just catches up.
 fn make(move: Move) -> Bool {
   (today, seen) = (@id, @moves)
-  @saved.change(it => it.add_move(today, seen, move))
+  is_made = @saved.change(it => it.add_move(today, seen, move))
+  if is_made { @known_moves = @moves }
+  is_made
 }
 
 pub fn put_down() { @held = none }
