@@ -19,6 +19,15 @@ test "when every pair has been heard to agree, the sunrise is won without a ques
   expect tab.is_disabled("sun mouth") and tab.count(css(".cloth.finished")) == 1
 }
 
+test "when the only two horns agreed and were taken apart, he says how to get them back" {
+  tab = open_muted("/")
+  swap(tab, "mouth", "sun", "moon")
+  sound(tab, 1)
+  swap(tab, "bell", "sun", "moon")
+  expect said(tab)
+    == "“Those two agreed before you took them apart. Press their medallion to lay them out again.”"
+}
+
 test "another arrangement wins too, though it was never sounded and has no twins in it" {
   tab = open_twins()
 
