@@ -1,5 +1,7 @@
 import test_tabs { css, wait }
 import ../helpers { match_twins, open_muted, open_twins, risk_sunrise, said, sound, swap }
+import ../rules/lessons { Lesson }
+import ../rules/roof { Roof }
 
 with test_tabs
 
@@ -26,6 +28,27 @@ test "when the only two horns agreed and were taken apart, he says how to get th
   swap(tab, "bell", "sun", "moon")
   expect said(tab)
     == "“Those two agreed before you took them apart. Press their medallion to lay them out again.”"
+}
+
+test "in every lesson, what he says after still tea is true of the mats" {
+  set_time_limit(120s)
+  lesson = each(Lesson.all)
+  var roof = Roof(1)
+  roof.swap(:mouth, :sun, :moon)
+  var number = 1
+  while lesson.deal(number).rings(roof.pair(0)) > 0 { number += 1 }
+  tab = open_muted("/?lesson={lesson.name}&morning={number}")
+  swap(tab, "mouth", "sun", "moon")
+  sound(tab, 1)
+
+  // These swaps go through all eight ways to share the first mat's sections.
+  for kind in ["mouth", "middle", "mouth", "bell", "mouth", "middle", "mouth", "bell"] {
+    swap(tab, kind, "sun", "moon")
+    (mats, agreed) = (tab.count(css(".mat")), tab.count(css(".mat.agreed")))
+    expect said(tab).contains("Now we can greet the sunrise") == (agreed == mats)
+    expect said(tab).contains("the horns that are left") == (mats > 1)
+    expect not said(tab).contains("took them apart") or agreed == 0
+  }
 }
 
 test "another arrangement wins too, though it was never sounded and has no twins in it" {
