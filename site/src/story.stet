@@ -24,6 +24,8 @@ live remark: Text = if hinting.shown is some(hint) {
   "“The butter has set, and the tea will say no more. Read the cloth, lay the horns as you think best, and we’ll greet the sunrise.”"
 } else if game.trial is some(trial) and not trial.is_new {
   "“The same two horns, so the same answer: {words.rings(trial.clue.rings)}. That one cost us no tea.”"
+} else if game.morning.lesson.pair_count == 1 and game.stamped.last()?.rings == 0 {
+  "“Those two agreed before you took them apart. Press their medallion to lay them out again.”"
 } else if game.stamped.last() is some(clue) {
   "“{reading(clue.rings)}”{if game.stamped.size == 1 { " Pick two sections of one kind to swap them." } else { "" }}"
 } else {
