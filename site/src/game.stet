@@ -55,7 +55,9 @@ task open_morning {
   if address.current() is none { router.replace(address.of(@id)) }
 }
 
-fn catch_up() { if @moves != @known_moves { settle() } }
+fn catch_up() {
+  if @moves != @known_moves { settle() }
+}
 
 // Drops whatever was going on, because it belonged to a morning that has changed.
 fn settle() {
