@@ -33,7 +33,7 @@ These are **proved,** of the code in site/src/rules. A proof covers the calls th
 - Before sunrise, a swap has its two sections change places, and moves no others.
 - Before sunrise, laying out two horns that can be built brings them to one mat. On the other mats only their sections move, and a mat that had none of them is left alone. The horns of every medallion and every hint can be built.
 - Every clue is true. Sounding new horns over warm tea adds just that clue. Sounding the same two again costs nothing, and cold tea gives no clues.
-- Before sunrise, a morning tells nothing of its muddle but the rings of each trial. If two mornings look alike, they give the same answers, and after the same move they can differ only in a new medallion’s rings. This covers the questions that a morning answers today, so add any new one to `answers_keep_the_secret`.
+- Before sunrise, a morning tells nothing of its muddle but the rings of each trial. If two mornings look alike, they give the same answers, and after the same move they can differ only in a new medallion’s rings.
 - At sunrise, any arrangement that matches every pair wins, and no other does. So hearing every pair agree is enough. A morning gives out its lengths only then, and no move changes it afterward.
 - The sunrise call gives each pair’s true rings in turn, and stops at the first that disagrees. It ends in still tea just when the morning is won.
 - The teacher rules out just the muddles that contradict a clue. A fact that he picks as certain holds in all the rest, and so in the real morning. Putting it into words, and that he finds one whenever he could, are only tested.
@@ -41,7 +41,7 @@ These are **proved,** of the code in site/src/rules. A proof covers the calls th
 
 When he says that you know enough, his arrangement is **checked on every call** against all the muddles that are left.
 
-The **compiler** lets only a morning deal a muddle, and only a replay of moves sound a pair or bring the sunrise (package.stet). So a view can’t work the lengths out from the morning’s number.
+The **compiler** keeps a view from dealing or listing muddles, from playing on a copy of the morning, and from asking a morning any question but those that package.stet lists. That guards against a slip, and no more. game.stet may replay any moves, and since a morning’s number is its seed, anyone who rewrote the deal could work the lengths out.
 
 These are **only tested:**
 - Each morning can be reasoned out before the tea cools. One test plays all 9,952 muddles as real mornings: it takes the plainest hint, lays its horns out, sounds them, and wins at sunrise. That’s where the table’s last column comes from. Someone who spends trials badly can still run out, and he then says that he’s guessing.
