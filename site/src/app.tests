@@ -71,6 +71,17 @@ test "the question about one morning's sunrise doesn't follow the player to anot
   expect tab.is_enabled("Sound pair 1")
 }
 
+test "the chooser's number follows the browser's Back" {
+  tab = open_twins()
+  tab.click(css(".which"))
+  tab.type("Morning number", "77")
+  tab.click("Go")
+  tab.click(css(".which"))
+  tab.back()
+  tab.click("Go")
+  expect tab.address() == "/?lesson=twins&morning=1"
+}
+
 test "two tabs on one morning share one bowl of tea" {
   (first, second) = (open_twins(), open_twins())
   first.click("Sound pair 1")
