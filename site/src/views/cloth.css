@@ -33,6 +33,8 @@ li { flex: 0 1 112px; min-width: 0; height: 172px; margin: 0 }
 li:nth-child(even) .panel { background-color: #1c276e }
 .panel:disabled { opacity: 1; cursor: default }
 .panel:enabled:hover { filter: brightness(1.18) }
+/* The panels touch, so a ring outside one would be hidden by the next. */
+.panel:focus-visible { outline-offset: -4px }
 
 .stamp { width: min(100%, 96px); animation: stamp 0.55s cubic-bezier(0.3, 0, 0.3, 1.3) }
 .count { font: 600 0.95rem/1.2 var(--font-heading); color: var(--butter) }
