@@ -98,7 +98,7 @@ pub fn lay_out(pairs: [Pair]) {
 
 pub fn advance_chalk(section: Section) {
   today = @id
-  @saved.change(it => it.write(today, entry => entry.chalk.advance(today.lesson, section)))
+  @saved.change(it => it.advance_chalk(today, section))
 }
 
 pub fn sound(mat: Int) {

@@ -2,7 +2,7 @@
 // nothing that's saved can put a false medallion in the sky.
 import json { Json }
 import ./chalk { Chalk }
-import ./horns { Charm, Kind, Pair }
+import ./horns { Charm, Kind, Pair, Section }
 import ./lessons { Lesson }
 import ./morning { Morning }
 
@@ -93,12 +93,16 @@ pub fn Diary.entry(self, id: MorningId) -> Entry {
   @entries.first_where(entry => entry.id == id) else Entry { id }
 }
 
-pub fn Diary.write(edit self, id: MorningId, change: fn(edit Entry)) {
+fn Diary.write(edit self, entry: Entry) {
+  claim identical(@entry(entry.id), entry)
   claim @won == old @won
 
-  var entry = @entry(id)
-  change(edit entry)
-  @entries.retain(other => other.id != id)
+  // No other morning is lost while there's room.
+  claim if old @entries.size < 100 {
+    every other in old @entries { other.id == entry.id or @entries.has(other) }
+  }
+
+  @entries.retain(other => other.id != entry.id)
   @entries.push(entry)
   if @entries.size > mornings_kept { _ = @entries.remove(0) }
 }
@@ -106,11 +110,21 @@ pub fn Diary.write(edit self, id: MorningId, change: fn(edit Entry)) {
 // A move means something only on the roof that it was chosen from, which `seen` led to.
 pub fn Diary.add_move(edit self, id: MorningId, seen: [Move], move: Move) -> Bool {
   claim result == ((old self).entry(id).moves == seen)
-  claim if not result { identical(self, old self) }
+  claim if result { @entry(id).moves == seen + [move] } else { identical(self, old self) }
 
-  if @entry(id).moves != seen { return false }
-  @write(id, entry => entry.moves.push(move))
+  var entry = @entry(id)
+  if entry.moves != seen { return false }
+  entry.moves.push(move)
+  @write(entry)
   true
+}
+
+pub fn Diary.advance_chalk(edit self, id: MorningId, section: Section) {
+  claim @entry(id).moves == (old self).entry(id).moves
+
+  var entry = @entry(id)
+  entry.chalk.advance(id.lesson, section)
+  @write(entry)
 }
 
 pub fn Diary.record_win(edit self, id: MorningId) {
