@@ -8,12 +8,19 @@ A puzzle on a monastery’s roof, in HTML and SVG. You polished the long horns a
 
 It’s written in Stet, whose pages are experimental. It has been tried only in Chromium.
 
+## Questions for the owner
+The spec doesn’t settle these.
+- **Should a loss be kept for good, as a win is?** Only the last hundred mornings are kept. An older one begins again with warm tea, even if its lengths were shown.
+- **Should the page say when its diary can’t be read?** One damaged entry starts it again empty, wins included, without a word.
+- **May the player and the teacher rely on a morning never beginning matched?** The page doesn’t say so, and he uses it only for his guess over cold tea. So now and then he suggests a trial whose answer follows from it. The table below counts those muddles too, though they’re never dealt.
+- **Should earlier hints be readable again?** After the last, they’re gone until the next trial or a reload.
+
 ## How to play
 - **Sound a pair.** The tea shows one ring for each finger’s width between the two lengths, and the trial is stamped into the sky. Each new trial cools the tea. Thinking doesn’t.
 - **Swap two sections** of one kind, by picking both or by dragging. The smith’s measures say which lengths there are, but not which section has which. Press a medallion to lay its horns out again.
 - **Chalk a guess** by pressing a “?”. Once its six sections are chalked, a medallion shows whether they fit it.
 - **Ask for a hint,** which is free. The teacher says how the last rings could have been made, then what’s certain, and then what to do next. He knows only what you do.
-- **Greet the sunrise** when you’re ready, even if the tea is cold. That ends the morning for good, and shows the true lengths.
+- **Greet the sunrise** when you’re ready, even if the tea is cold. That ends the morning, and shows the true lengths.
 
 | Lesson | Horns | Ways to be muddled | Trials of tea | The most that the teacher’s advice needs |
 |-|-:|-:|-:|-:|
@@ -38,6 +45,7 @@ These are **proved,** of the code in site/src/rules. A proof covers the calls th
 - The sunrise call gives each pair’s true rings in turn, and stops at the first that disagrees. It ends in still tea just when the morning is won.
 - The teacher rules out just the muddles that contradict a clue. A fact that he picks as certain holds in all the rest, and so in the real morning. Putting it into words, and that he finds one whenever he could, are only tested.
 - Once the tea is cold, his last hint has horns for every mat, and they stand a chance: they win in some muddle that fits the cloth and doesn’t begin matched. It needn’t be the likeliest.
+- The diary takes a move just when it follows the moves that the tab has seen, and then gives it back after them. Chalking changes none of that morning’s moves.
 
 When he says that you know enough, his arrangement is **checked on every call** against all the muddles that are left.
 
@@ -48,8 +56,8 @@ These are **only tested:**
 - What the teacher says. Random mornings of each lesson are played until the tea is cold, and after each trial his words are read back and compared with a plain search of the muddles. That covers the ways that the rings could have been made, what’s certain, and whether you know enough.
 - The page gives nothing away before sunrise. Two tabs make the same moves in muddles that give the same clues: either long and short are reversed, or the same horns would win in one and lose in the other. Their words and labels are compared after each step, and the reversal is tried in each lesson. Their drawings are compared at a few moments of “Two pairs”, by a list of attributes.
 - The lists have every muddle, and a seed goes on dealing the same one.
-- Chalk, saving, and playing in two tabs at once.
-- All that’s drawn and said. Page tests read back the rings in the bowl and the medallions, the charms, the totals and the smile.
+- Chalk, saving in the browser, replaying a saved move as the right one, and playing in two tabs at once.
+- All that’s drawn and said. Page tests read back the rings in the bowl and the medallions, the charms, the totals and the smile. Colors and focus rings were checked only by eye.
 
 The horns’ sound is made from the ring count alone. A test plays it, but nothing checks how it sounds.
 
