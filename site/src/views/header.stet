@@ -33,5 +33,7 @@ pub view Header() {
     </button>
   </header>
   if @is_reading_help { <Help on.close={@is_reading_help = false}/> }
-  if @is_choosing { <Mornings key={game.id} on.close={@is_choosing = false}/> }
+  if @is_choosing {
+    <Mornings key={game.id} on.close={@is_choosing = false}/>
+  }
 }
