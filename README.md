@@ -8,18 +8,11 @@ A puzzle on a monastery’s roof, in HTML and SVG. You polished the long horns a
 
 It’s written in Stet, whose pages are experimental. It has been tried only in Chromium.
 
-## Questions for the owner
-The spec doesn’t settle these.
-- **Should a loss be kept for good, as a win is?** Only the last hundred mornings are kept. An older one begins again with warm tea, even if its lengths were shown.
-- **Should the page say when its diary can’t be read?** One damaged entry starts it again empty, wins included, without a word.
-- **May the player and the teacher rely on a morning never beginning matched?** The page doesn’t say so, and he uses it only for his guess over cold tea. So now and then he suggests a trial whose answer follows from it. The table below counts those muddles too, though they’re never dealt.
-- **Should earlier hints be readable again?** After the last, they’re gone until the next trial or a reload.
-
 ## How to play
 - **Sound a pair.** The tea shows one ring for each finger’s width between the two lengths, and the trial is stamped into the sky. Each new trial cools the tea. Thinking doesn’t.
 - **Swap two sections** of one kind, by picking both or by dragging. The smith’s measures say which lengths there are, but not which section has which. Press a medallion to lay its horns out again.
 - **Chalk a guess** by pressing a “?”. Once its six sections are chalked, a medallion shows whether they fit it.
-- **Ask for a hint,** which is free. The teacher says how the last rings could have been made, then what’s certain, and then what to do next. He knows only what you do.
+- **Ask for a hint,** which is free. The teacher says how the last rings could have been made, then what’s certain, and then what to do next. He knows only what you do. From his second hint on, two arrows step back and forward through those that he has given. A trial begins the hints again, and so does a reload.
 - **Greet the sunrise** when you’re ready, even if the tea is cold. That ends the morning, and shows the true lengths.
 
 | Lesson | Horns | Ways to be muddled | Trials of tea | The most that the teacher’s advice needs |
@@ -29,7 +22,9 @@ The spec doesn’t settle these.
 | The festival | 6 | 8,000 | 14 | 7 |
 | The old horns | 4 | 1,728 | 12 | 5 |
 
-A morning’s number is its seed, so an address such as `?lesson=festival&morning=12` deals the same puzzle to everyone. The browser keeps your wins, and the last hundred mornings that you played. Two tabs on one morning share it. If a tab has missed the other’s move, its next move only brings it up to date.
+No morning begins with every pair matched, and you may rely on that. The teacher uses it only for his guess over cold tea. What he calls certain, or enough, follows from the cloth and the smith’s measures alone, so that you can check it there. So now and then he suggests a spare trial, and the table counts the matched muddles too.
+
+A morning’s number is its seed, so an address such as `?lesson=festival&morning=12` deals the same puzzle to everyone. The browser keeps your wins, and the last hundred mornings that you played. A loss isn’t kept for good: an older morning begins again with warm tea, even if its lengths were shown. Two tabs on one morning share it. If a tab has missed the other’s move, its next move only brings it up to date.
 
 ## The rules that it keeps
 These are **proved,** of the code in site/src/rules. A proof covers the calls that return, so that nothing panics or hangs is only tested. So is the page’s part: turning a press into the right move, and showing the answer.
