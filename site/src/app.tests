@@ -1,4 +1,4 @@
-import test_tabs { BrowserTab, css, wait }
+import test_tabs { BrowserTab, css, role, wait }
 import ./helpers { charms_on, match_twins, open_muted, open_twins, risk_sunrise, said, sound, swap }
 
 with test_tabs
@@ -222,4 +222,56 @@ test "the largest morning number is dealt and kept exactly" {
   tab.visit("/")
   expect tab.texts(css(".which")) == ["Two pairs · morning 9223372036854775807"]
   expect tab.texts(css(".mark")).join(" ") == "+0 +2 +3 +1 +0 +0 +0 +0 +0 +1 +2 +3"
+}
+
+const warning = "Some of your saved play couldn’t be read, and has been left out."
+
+fn warnings(tab: BrowserTab) -> List<Text> { tab.texts(role(:alert)) }
+
+fn cloth_and_tea(tab: BrowserTab) -> List<Text> { tab.texts(css(".panel .count, .warmth")) }
+
+fn saved_diary(tab: BrowserTab) -> Text {
+  tab.stored(:local, "diary") else panic("nothing is saved")
+}
+
+test "a damaged morning begins again alone, and the page says so until the next move" {
+  tab = open_muted("/")
+  swap(tab, "mouth", "sun", "moon")
+  risk_sunrise(tab)
+  for number in 1..=2 {
+    tab.visit("/?lesson=twins&morning={number}")
+    sound(tab, 1)
+  }
+
+  expect cloth_and_tea(tab) == ["4 rings", "Warm for 7 trials"]
+  damaged = saved_diary(tab).replace(`2},"moves":[{"sound":0}`, `2},"moves":[{"juggle":0}`)
+  tab.store(:local, "diary", damaged, is_heard: false)
+  tab.reload()
+  expect cloth_and_tea(tab) == ["Warm for 8 trials"]
+  tab.visit("/?lesson=twins&morning=1")
+  expect cloth_and_tea(tab) == ["5 rings", "Warm for 7 trials"]
+  expect warnings(tab) == [warning]
+  tab.click(css(".which"))
+  expect tab.texts(css(".lesson:nth-child(1) .wins")) == ["1 matched"]
+  tab.click("Close")
+
+  sound(tab, 2)
+  expect warnings(tab).is_empty()
+  tab.reload()
+  expect warnings(tab).is_empty()
+  expect cloth_and_tea(tab) == ["5 rings", "1 ring", "Warm for 6 trials"]
+  tab.click(css(".which"))
+  expect tab.texts(css(".lesson:nth-child(1) .wins")) == ["1 matched"]
+}
+
+test "a diary that can't be read at all begins empty, with a warning that a newcomer doesn't get" {
+  tab = open_twins()
+  expect warnings(tab).is_empty()
+  tab.store(:local, "diary", `{oops`, is_heard: false)
+  tab.visit("/")
+  expect tab.texts(css(".which")) == ["First lesson · morning 1"]
+  expect warnings(tab) == [warning]
+  sound(tab, 1)
+  expect cloth_and_tea(tab) == ["2 rings", "Warm for 2 trials"]
+  expect warnings(tab).is_empty()
 }
