@@ -8,6 +8,7 @@ import ./rules/chalk { Chalk }
 import ./rules/diary { Diary, MorningId, Move, replay }
 import ./rules/horns { Muddle, Pair, Section }
 import ./rules/morning { Clue, Morning, rings_heard }
+import ./rules/salvage { read_diary }
 
 const drawing_time = 700ms
 const blowing_time = 1500ms
@@ -15,7 +16,7 @@ const blowing_time = 1500ms
 // `is_new` says that the horns earn a medallion, because they hadn't been heard before.
 pub data Trial { clue: Clue, is_new: Bool }
 
-live saved = storage.slot("diary", Diary {}, on.outside_change: catch_up())
+live saved = storage.slot("diary", Diary {}, from_text: read_diary, on.outside_change: catch_up())
 pub live diary: Diary = @saved.value
 pub live id: MorningId = address.current() else @diary.latest()
 live dealt = Morning(@id.lesson, @id.number)

@@ -20,13 +20,14 @@ pub type Move =
 
 pub data Entry { id: MorningId, moves: List<Move> = [], chalk: Chalk = Chalk {} }
 
-// The entries run from the oldest to the one that was played last.
-pub data Diary { entries: List<Entry> = [], won: List<MorningId> = [] }
+// The entries run from the oldest to the one that was played last. `was_damaged` says that some of
+// the text that this came from couldn't be read.
+pub data Diary { entries: List<Entry> = [], won: List<MorningId> = [], was_damaged: Bool = false }
 
 pub MorningId is Json
 pub Move is Json
 pub Entry is Json
-pub Diary is Json
+pub Diary is Json { skip was_damaged }
 
 pub fn replay(start: Morning, moves: [Move]) -> Morning {
   claim result.lesson == start.lesson

@@ -1,0 +1,145 @@
+import random
+import ./diary { Entry, MorningId, Move }
+import ./horns { Charm, Kind, Section }
+import ./lessons { Lesson }
+import ./roof { Roof }
+
+// Three mornings with every kind of move and some chalk, and two wins, of which one is long past.
+fn played(seed: Int) -> Diary {
+  var diary = Diary {}, rng = random.new(seed)
+  for number in 1..=3 {
+    id = MorningId { lesson: Lesson.all[rng.below(4)], number }
+    var roof = Roof(id.lesson.pair_count), moves = List<Move>()
+    var charms: List<Charm> = Charm.all[..2 * id.lesson.pair_count]
+    for _ in 0..=rng.below(2) {
+      kind = Kind.all[rng.below(3)]
+      rng.shuffle(edit charms)
+      roof.swap(kind, charms[0], charms[1])
+      mat = rng.below(id.lesson.pair_count)
+      moves += [:swap(kind, charms[0], charms[1]), :sound(mat), :lay_out(roof.pair(mat))]
+      for _ in 0..rng.below(5) { diary.advance_chalk(id, Section { kind, charm: charms[0] }) }
+    }
+
+    if number == 2 { moves.push(:greet_sunrise) }
+    for i, move in moves { _ = diary.add_move(id, moves[..i], move) }
+  }
+
+  diary.record_win(MorningId { lesson: :first, number: Int.max_value() })
+  diary.record_win(diary.entries[1].id)
+  diary
+}
+
+// What the page goes on with.
+fn opened(text: Str) -> Diary { read_diary(text) else Diary { was_damaged: true } }
+
+fn without(diary: Diary, place: Int) -> Diary {
+  Diary { ..diary, entries: diary.entries[..place] + diary.entries[place + 1..], was_damaged: true }
+}
+
+fn open_with_record(diary: Diary, place: Int, record: Str) -> Diary {
+  opened(json.encode(diary).replace(json.encode(diary.entries[place]), record))
+}
+
+test "a diary that was saved opens whole, however it's spaced" (seed: Int) {
+  diary = each(Diary {}, played(seed))
+  expect opened(json.encode(diary)) == diary
+  expect opened(json.pretty(json.encode(diary))) == diary
+}
+
+test "damage anywhere in a morning's record costs just that morning" (seed: Int) {
+  diary = played(seed)
+  var rng = random.new(seed)
+  place = rng.below(3)
+  record = json.encode(diary.entries[place])
+  from = rng.below(record.size)
+  to = from + 1 + rng.below(record.size - from)
+  junk = each("#", `"#`, `#{[`, `]}#`, "é", `#"won":[`, `#"entries":[`)
+  for end in [from + 1, to] {
+    expect open_with_record(diary, place, "{record[..from]}{junk}{record[end..]}")
+      == without(diary, place)
+  }
+}
+
+test "so does the loss of any one character" {
+  diary = played(1)
+  place = each(0..3)
+  record = json.encode(diary.entries[place])
+  for at in 0..record.size {
+    expect open_with_record(diary, place, "{record[..at]}{record[at + 1..]}")
+      == without(diary, place)
+  }
+}
+
+test "a record that's good JSON is lost too, if it could be replayed only in part" {
+  horn = `{"mouth":"sun","middle":"sun","bell":"sun"}`
+  other = `{"mouth":"moon","middle":"leaf","bell":"drop"}`
+  moves = `[{"sound":1},{"swap":["bell","sun","leaf"]},{"lay_out":{"upper":`
+    + horn
+    + `,"lower":`
+    + other
+    + `}}]`
+  marks = `[{"section":{"kind":"bell","charm":"drop"},"fingers":3}]`
+  record =
+    `{"id":{"lesson":"twins","number":9},"moves":` + moves + `,"chalk":{"marks":` + marks + `}}`
+  diary = played(1)
+  expect not open_with_record(diary, 1, record).was_damaged
+
+  (good, bad) = each(
+    (`"sound":1`, `"juggle":1`),
+    (`"sound":1`, `"sound":2`),
+    (`"sound":1`, `"sound":-1`),
+    (`"sun","leaf"`, `"sun","star"`),
+    (`"sun","leaf"`, `"star","leaf"`),
+    (`"sun","leaf"`, `"sun","sun"`),
+    (`"bell":"drop"`, `"bell":"star"`),
+    (`"middle":"leaf"`, `"middle":"sun"`),
+    (`"charm":"drop"`, `"charm":"star"`),
+    (`"fingers":3`, `"fingers":2`),
+    (`"twins"`, `"first"`),
+    (`"number":9`, `"number":0`),
+  )
+  expect open_with_record(diary, 1, record.replace(good, bad)) == without(diary, 1)
+  for part in [moves, marks, record] {
+    expect open_with_record(diary, 1, record.replace(part, "null")) == without(diary, 1)
+  }
+}
+
+test "what's left of a record is never taken for a win" {
+  diary = played(1)
+  place = each(0..3)
+  id = json.encode(diary.entries[place].id)
+  expect open_with_record(diary, place, id) == without(diary, place)
+
+  // Nor is it if an editor has put the wins first, and spaced the text out.
+  entries = json.encode(diary.entries).replace(json.encode(diary.entries[place]), id)
+  edited = `{"won":` + json.encode(diary.won) + `,"entries":` + entries + `}`
+  expect opened(json.pretty(edited)) == without(diary, place)
+}
+
+test "of two records for one morning, the first stands" {
+  diary = played(1)
+  expect open_with_record(diary, 2, json.encode(Entry { id: diary.entries[0].id }))
+    == without(diary, 2)
+}
+
+test "damage to a win costs just that win" {
+  diary = played(1)
+  win = json.encode(diary.won[0])
+  for at in 0..win.size {
+    text = json.encode(diary).replace(win, "{win[..at]}#{win[at + 1..]}")
+    expect opened(text) == Diary { ..diary, won: diary.won[1..], was_damaged: true }
+  }
+}
+
+test "a diary that's cut short keeps all that came before the cut" {
+  diary = played(1)
+  text = json.encode(diary)
+  for size in 0..text.size {
+    (records, wins) = text[..size].cut_text(`"won"`)
+    expect opened(text[..size]) == Diary {
+      entries: diary.entries.filter(entry => records.contains(json.encode(entry))),
+      won: diary.won.filter(id => wins?.contains(json.encode(id)) == true),
+      was_damaged: true,
+    }
+  }
+}
