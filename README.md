@@ -26,6 +26,8 @@ No morning begins with every pair matched, and you may rely on that. The teacher
 
 A morning’s number is its seed, so an address such as `?lesson=festival&morning=12` deals the same puzzle to everyone. The browser keeps your wins, and the last hundred mornings that you played. A loss isn’t kept for good: an older morning begins again with warm tea, even if its lengths were shown. Two tabs on one morning share it. If a tab has missed the other’s move, its next move only brings it up to date.
 
+If that diary is damaged, only what can’t be read is lost. A morning begins again, whole, if its record is garbled, lacks a part, or has a move or a chalk mark that its lesson doesn’t. The other mornings stay, and so does every win that can be read. The page says that some saved play couldn’t be read, until the next move or chalk mark. It can’t notice damage that turns one good record into another, and if two then name the same morning, the first stands.
+
 ## The rules that it keeps
 These are **proved,** of the code in site/src/rules. A proof covers the calls that return, so that nothing panics or hangs is only tested. So is the page’s part: turning a press into the right move, and showing the answer.
 - The rings are the difference between two horns’ lengths, so the tea is still just when they agree.
@@ -41,6 +43,7 @@ These are **proved,** of the code in site/src/rules. A proof covers the calls th
 - The teacher rules out just the muddles that contradict a clue. A fact that he picks as certain holds in all the rest, and so in the real morning. Putting it into words, and that he finds one whenever he could, are only tested.
 - Once the tea is cold, his last hint has horns for every mat, and they stand a chance: they win in some muddle that fits the cloth and doesn’t begin matched. It needn’t be the likeliest.
 - The diary takes a move just when it follows the moves that the tab has seen, and then gives it back after them. Chalking changes none of that morning’s moves.
+- Of the records found in a saved diary, each morning gets the whole of its first playable one, or else begins again. No record costs a win, and leaving one out always marks the diary as damaged. Finding the records and the wins in the text, and judging which records are playable, are only tested.
 
 When he says that you know enough, his arrangement is **checked on every call** against all the muddles that are left.
 
@@ -51,6 +54,7 @@ These are **only tested:**
 - What the teacher says. Random mornings of each lesson are played until the tea is cold, and after each trial his words are read back and compared with a plain search of the muddles. That covers the ways that the rings could have been made, what’s certain, and whether you know enough.
 - The page gives nothing away before sunrise. Two tabs make the same moves in muddles that give the same clues: either long and short are reversed, or the same horns would win in one and lose in the other. Their words and labels are compared after each step, and the reversal is tried in each lesson. Their drawings are compared at a few moments of “Two pairs”, by a list of attributes.
 - The lists have every muddle, and a seed goes on dealing the same one.
+- Damage to the saved text costs just the morning or the win that it’s in, and brings the warning. A diary that isn’t damaged opens whole, without one.
 - Chalk, saving in the browser, replaying a saved move as the right one, and playing in two tabs at once.
 - All that’s drawn and said. Page tests read back the rings in the bowl and the medallions, the charms, the totals and the smile. Colors and focus rings were checked only by eye.
 
@@ -59,10 +63,10 @@ The horns’ sound is made from the ring count alone. A test plays it, but nothi
 ## The code
 | In site/src | What it has |
 |-|-|
-| rules/ | Horns, lessons, a morning’s play, reasoning and hints, with no vars or views |
+| rules/ | Horns, lessons, a morning’s play, reasoning, hints and the diary, with no vars or views |
 | game.stet, hinting.stet | The page’s state |
 | story.stet | What’s said on the roof |
 | views/ | The cloth, the scene, the mats and the dialogs |
 | art/ | The drawings |
 
-It uses Stet’s look, icons, dialog, tooltips and shortcuts, and the dragging from extra/sortable. It leaves that package’s lists, which insert a row and shift the others, because sections swap between fixed places. It leaves extra/data_table, because the cloth is a picture in the order of the trials, with nothing to sort or filter, and toasts, because the teacher’s line carries all the news.
+It uses Stet’s look, icons, dialog, tooltips and shortcuts, and the dragging from extra/sortable. It leaves that package’s lists, which insert a row and shift the others, because sections swap between fixed places. It leaves extra/data_table, because the cloth is a picture in the order of the trials, with nothing to sort or filter, and toasts, because the teacher’s line carries the news, and the warning of damage has to go at the next move, where a toast goes by the clock.

@@ -25,3 +25,5 @@ main {
 }
 
 .workplace { display: grid; gap: 10px; max-width: 1320px; margin: 0 auto; padding: 10px 16px 14px }
+
+.alert { width: fit-content; margin: 0 auto 8px }

@@ -19,6 +19,11 @@ view Page() {
   <main class="dark" on.keydown={keys.press(event)} style.--dawn="{@dawn_percent}%">
     <div class="sky">
       <Header/>
+      if game.diary.was_damaged {
+        <p class="alert warning" role="alert">
+          "Some of your saved play couldn’t be read, and has been left out."
+        </p>
+      }
       <Cloth/>
     </div>
     <Scene/>

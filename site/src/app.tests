@@ -144,7 +144,10 @@ test "the largest morning fits a phone, and the tea stays in sight from the last
 
 test "pressing things at random breaks nothing" {
   set_time_limit(120s)
-  open_twins().run_random_steps(60)
+  tab = open_twins()
+  tab.run_random_steps(60)
+  tab.reload()
+  expect warnings(tab).is_empty()
 }
 
 test "a tab that missed the sunrise can't win the morning back" {
@@ -274,4 +277,45 @@ test "a diary that can't be read at all begins empty, with a warning that a newc
   sound(tab, 1)
   expect cloth_and_tea(tab) == ["2 rings", "Warm for 2 trials"]
   expect warnings(tab).is_empty()
+}
+
+// The page saved this before it could salvage a diary.
+const old_diary = `{"entries":[{"id":{"lesson":"first","number":1},"moves":[{"swap":["mouth","sun","moon"]},"greet_sunrise"],"chalk":{"marks":[]}},{"id":{"lesson":"twins","number":1},"moves":[{"sound":0},{"lay_out":{"upper":{"mouth":"sun","middle":"sun","bell":"sun"},"lower":{"mouth":"moon","middle":"moon","bell":"moon"}}}],"chalk":{"marks":[{"section":{"kind":"bell","charm":"sun"},"fingers":0}]}},{"id":{"lesson":"twins","number":3},"moves":[],"chalk":{"marks":[{"section":{"kind":"bell","charm":"sun"},"fingers":0}]}}],"won":[{"lesson":"first","number":1}]}`
+
+// This is no longer JSON.
+const torn_diary = old_diary.replace(`"greet_sunrise"]`, `"greet_su`)
+
+test "an old diary opens whole, and a tear in the morning that was won costs nothing else" {
+  is_torn = each(false, true)
+  tab = open_twins()
+  tab.store(:local, "diary", if is_torn { torn_diary } else { old_diary }, is_heard: false)
+  tab.reload()
+  expect warnings(tab).has(warning) == is_torn
+  expect cloth_and_tea(tab) == ["5 rings", "Warm for 7 trials"]
+  expect tab.is_visible("Chalk for the sun bell: +0")
+  tab.click(css(".which"))
+  expect tab.texts(css(".wins")) == ["1 matched"]
+}
+
+test "a move that's the first to meet the damage doesn't hush it up" {
+  tab = open_twins()
+  tab.store(:local, "diary", old_diary)
+  tab.store(:local, "diary", torn_diary, is_heard: false)
+  sound(tab, 2)
+  expect cloth_and_tea(tab) == ["5 rings", "1 ring", "Warm for 6 trials"]
+  expect warnings(tab) == [warning]
+  tab.click("Chalk for the sun bell: +0")
+  expect warnings(tab).is_empty()
+}
+
+test "two tabs both warn of damage, and both play on from what's left" {
+  first = open_muted("/")
+  first.store(:local, "diary", torn_diary)
+  second = open_twins()
+  expect warnings(first) + warnings(second) == [warning, warning]
+  first.click("Sound pair 1")
+  expect warnings(second).is_empty()
+  sound(second, 2)
+  expect cloth_and_tea(first) == ["2 rings", "Warm for 2 trials"]
+  expect cloth_and_tea(second) == ["5 rings", "1 ring", "Warm for 6 trials"]
 }

@@ -70,10 +70,20 @@ fn settle() {
   @known_moves = @moves
 }
 
+// A change that's made ends the warning of damage, unless it's the first to meet that damage.
+fn save(change: pure fn(edit Diary) -> Bool) -> Bool {
+  has_warned = @diary.was_damaged
+  @saved.change(it => {
+    is_made = change(edit it)
+    if is_made and has_warned { it.was_damaged = false }
+    is_made
+  })
+}
+
 // Gives false if another tab has played on unheard. This one then just catches up.
 fn make(move: Move) -> Bool {
   (today, seen) = (@id, @moves)
-  is_made = @saved.change(it => it.add_move(today, seen, move))
+  is_made = save(it => it.add_move(today, seen, move))
   if is_made { @known_moves = @moves }
   is_made
 }
@@ -99,7 +109,10 @@ pub fn lay_out(pairs: [Pair]) {
 
 pub fn advance_chalk(section: Section) {
   today = @id
-  @saved.change(it => it.advance_chalk(today, section))
+  _ = save(it => {
+    it.advance_chalk(today, section)
+    true
+  })
 }
 
 pub fn sound(mat: Int) {

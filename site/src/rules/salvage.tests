@@ -29,8 +29,7 @@ fn played(seed: Int) -> Diary {
   diary
 }
 
-// What the page goes on with.
-fn opened(text: Str) -> Diary { read_diary(text) else Diary { was_damaged: true } }
+fn opened(text: Str) -> Diary { read_diary(text) else panic("any text gives a diary") }
 
 fn without(diary: Diary, place: Int) -> Diary {
   Diary { ..diary, entries: diary.entries[..place] + diary.entries[place + 1..], was_damaged: true }
