@@ -1,4 +1,4 @@
-import test_tabs { css }
+import test_tabs { css, role }
 import ../helpers { open_twins }
 
 with test_tabs
@@ -19,4 +19,27 @@ test "the chooser says what a morning's number has to be" {
   tab.click("Go")
   expect tab.texts(css(".which")) == ["Two pairs · morning 2"]
   expect tab.count(css("dialog")) == 0
+}
+
+test "whatever is typed either opens that morning, or is told what a number has to be" {
+  (typed, opened) = each(
+    (" 7 ", some(7)),
+    ("+007", some(7)),
+    ("1,000", some(1000)),
+    ("７", some(7)),
+    ("9223372036854775807", some(Int.max_value())),
+    ("9223372036854775808", none),
+    ("", none),
+    (" ", none),
+    ("-0", none),
+    ("1e3", none),
+    ("2nd", none),
+  )
+  tab = open_twins()
+  tab.click(css(".which"))
+  tab.type("Morning number", typed)
+  expect tab.texts(role(:alert)).is_empty()
+  tab.press("enter")
+  expect tab.address() == "/?lesson=twins&morning={opened else 1}"
+  expect tab.texts(role(:alert)).has(refusal) == (opened is none)
 }
