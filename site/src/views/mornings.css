@@ -22,3 +22,4 @@
 form { display: grid; grid-template-columns: minmax(0, 9rem) auto 1fr; align-items: end; gap: 8px }
 form button { align-self: end }
 form .ghost { justify-self: end }
+.field-error { grid-column: 1 / -1 }

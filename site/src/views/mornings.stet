@@ -15,10 +15,21 @@ table summary(lesson: Lesson) -> Str {
 
 pub view Mornings(on.close) {
   var number: MorningNumber? = game.id.number
+  var is_refused = false
 
   fn go_to(id: MorningId) {
     router.push(address.of(id))
     on.close()
+  }
+
+  fn refuse() {
+    @is_refused = true
+    Window.focus("morning-number")
+  }
+
+  fn submit() {
+    chosen = @number else return refuse()
+    go_to(MorningId { ..game.id, number: chosen })
   }
 
   <dialog.Dialog aria-label="Choose a morning" on.close={on.close()}>
@@ -28,10 +39,28 @@ pub view Mornings(on.close) {
         <LessonCard lesson={lesson} on.choose={go_to(game.diary.next(lesson))}/>
       }
     </div>
-    <form on.submit={if @number is some(chosen) { go_to(MorningId { ..game.id, number: chosen }) }}>
-      <label>"Morning number" <input inputmode="numeric" required value={edit @number}/></label>
+    <form on.submit={submit()}>
+      <label>
+        "Morning number"
+        // The browser's own bubble would say only that the number isn't valid.
+        <input
+          id="morning-number"
+          inputmode="numeric"
+          required
+          value={edit @number}
+          aria-invalid={@is_refused}
+          aria-describedby={if @is_refused { "refusal" }}
+          on.invalid.prevent={refuse()}
+          on.input={@is_refused = false}
+        />
+      </label>
       <button>"Go"</button>
       <button type="button" class="ghost" on.click={on.close()}>"Close"</button>
+      if @is_refused {
+        <small id="refusal" class="field-error" role="alert">
+          "Mornings have whole numbers, from 1."
+        </small>
+      }
     </form>
     <p class="muted">
       "A number deals the same muddle to everyone. To share this one, send the page’s address."

@@ -11,7 +11,7 @@ test "the chooser says what a morning's number has to be" {
   for typed in ["0", "-3", "1.5", "abc"] {
     tab.type("Morning number", typed)
     tab.click("Go")
-    expect tab.is_visible(refusal)
+    expect tab.is_visible(refusal) and tab.is_focused("Morning number")
     expect tab.address() == "/?lesson=twins&morning=1"
   }
 
