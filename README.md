@@ -47,11 +47,12 @@ These are **proved,** of the code in site/src/rules. A proof covers the calls th
 
 When he says that you know enough, his arrangement is **checked on every call** against all the muddles that are left.
 
-The **compiler** keeps a view from dealing or listing muddles, from playing on a copy of the morning, and from asking a morning any question but those that package.stet lists. That guards against a slip, and no more. game.stet may replay any moves, and since a morning’s number is its seed, anyone who rewrote the deal could work the lengths out.
+The **compiler** keeps a view from dealing or listing muddles, from playing on a copy of the morning, and from asking a morning any question but those that package.stet lists. That guards against a slip, and no more. game.stet may replay any moves, and since a morning’s number is its seed, anyone who rewrote the deal could work the lengths out. The compiler also keeps the functions that give a hint, or step to one, from saving anything, so they can’t make a move.
 
 These are **only tested:**
 - Each morning can be reasoned out before the tea cools. One test plays all 9,952 muddles as real mornings: it takes the plainest hint, lays its horns out, sounds them, and wins at sunrise. That’s where the table’s last column comes from. Someone who spends trials badly can still run out, and he then says that he’s guessing.
 - What the teacher says. Random mornings of each lesson are played until the tea is cold, and after each trial his words are read back and compared with a plain search of the muddles. That covers the ways that the rings could have been made, what’s certain, and whether you know enough.
+- Stepping back and forward gives the same words, reaches only the hints that he has given, and leaves the horns, the cloth and the tea alone.
 - The page gives nothing away before sunrise. Two tabs make the same moves in muddles that give the same clues: either long and short are reversed, or the same horns would win in one and lose in the other. Their words and labels are compared after each step, and the reversal is tried in each lesson. Their drawings are compared at a few moments of “Two pairs”, by a list of attributes.
 - The lists have every muddle, and a seed goes on dealing the same one.
 - Damage to the saved text costs just the morning or the win that it’s in, and brings the warning. A diary that isn’t damaged opens whole, without one.

@@ -1,13 +1,18 @@
-// The hint that the player has asked for, if any.
+// The hints that the player has asked for since the last trial.
 import ./game
 import ./rules/hints { Hint, hints }
 import ./rules/horns { Section }
 
-// The hint that's on show comes first, and then the plainer ones that haven't been asked for yet.
-var remaining: List<Hint> = []
+// All that he has to say of this cloth, how many of those hints he has given, and which is on show,
+// counting from 1.
+var prepared: List<Hint> = []
+pub var given = 0
+pub var place = 0
 
-pub live shown: Hint? = @remaining.first()
-pub live has_more = @remaining.size > 1
+tested claim min(1, @prepared.size) <= @place <= @given <= @prepared.size
+
+pub live shown: Hint? = @prepared[..@place].last()
+pub live has_more = @place < @prepared.size
 
 pub live is_followed = @shown is some(hint)
   and not hint.pairs.is_empty()
@@ -16,11 +21,26 @@ pub live is_followed = @shown is some(hint)
 task drop_stale_hints {
   restart on game.id, game.stance, game.morning.clues.size, game.morning.is_over
 
-  @remaining = []
+  @prepared = []
+  @given = 0
+  @place = 0
 }
 
 pub fn ask() {
-  @remaining = if @has_more { @remaining[1..] } else { hints(game.morning.lesson, game.stamped) }
+  // The horns, the cloth and the tea change only by a move that's saved.
+  claim never uses Storage
+
+  if @prepared.is_empty() { @prepared = hints(game.morning.lesson, game.stamped) }
+  if @has_more { @place += 1 }
+  @given = max(@given, @place)
+}
+
+pub fn can_step(by: Int) -> Bool { 1 <= @place + by <= @given }
+
+pub fn step(by: Int) {
+  claim never uses Storage
+
+  if can_step(by) { @place += by }
 }
 
 pub fn follow() {

@@ -10,6 +10,14 @@ import ../story
 
 pub view Counsel() {
   <div class="counsel" tabindex="-1">
+    // These come before his words, so that they stay under the finger when the words grow longer.
+    if hinting.given > 1 {
+      <div class="steps" role="group" aria-label="His hints">
+        <StepButton by={-1} label="Earlier hint"><Icon name={icons.chevron_left}/></StepButton>
+        <span>"Hint {hinting.place}"</span>
+        <StepButton by={1} label="Later hint"><Icon name={icons.chevron_right}/></StepButton>
+      </div>
+    }
     <div class="words" role="status">
       if game.revealed is not none { <Verdict/> }
       <p>{story.line}</p>
@@ -50,6 +58,18 @@ view HintButton() {
     } else {
       "Ask for a hint"
     }
+  </button>
+}
+
+// At either end this is only dimmed, so that it keeps the keyboard's focus.
+view StepButton(by: Int, label: Str, children: view()) {
+  <button
+    class="icon"
+    aria-label={label}
+    aria-disabled={not hinting.can_step(by)}
+    on.click={hinting.step(by)}
+  >
+    children()
   </button>
 }
 
