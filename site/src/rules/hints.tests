@@ -49,6 +49,21 @@ fn horn_named(name: Str) -> Horn {
   Horn { mouth: charms[0], middle: charms[1], bell: charms[2] }
 }
 
+fn sound_horns(edit morning: Morning, upper: Str, lower: Str) {
+  pair = Pair { upper: horn_named(upper), lower: horn_named(lower) }
+  morning.lay_out(pair)
+  morning.sound(morning.roof.nearest_mat(pair))
+}
+
+test "he asks for a spare trial, rather than rely on no morning beginning matched" {
+  var morning = Morning(:twins, 1)
+  sound_horns(edit morning, "sun-sun-sun", "moon-drop-leaf")
+  sound_horns(edit morning, "sun-moon-moon", "leaf-leaf-drop")
+  expect morning.clues.map(clue => clue.rings) == [5, 6]
+  expect hints(:twins, morning.clues).last()?.words
+    == "Try sun-sun-sun with moon-moon-moon. Those two would tell us a good deal."
+}
+
 test "he never guesses the horns as they were found, which always lose" {
   var morning = Morning(:twins, 2)
   for (upper, lower) in [
@@ -61,9 +76,7 @@ test "he never guesses the horns as they were found, which always lose" {
     ("moon-sun-moon", "leaf-moon-leaf"),
     ("drop-sun-leaf", "moon-leaf-drop"),
   ] {
-    pair = Pair { upper: horn_named(upper), lower: horn_named(lower) }
-    morning.lay_out(pair)
-    morning.sound(morning.roof.nearest_mat(pair))
+    sound_horns(edit morning, upper, lower)
   }
 
   guess = hints(:twins, morning.clues).last() else panic("he has nothing to say")

@@ -22,3 +22,9 @@ test "the help's bowls have the rings that their captions say, and keys there so
   tab.click("Back to the roof")
   expect tab.count(css("dialog")) == 0 and tab.count(css(".player.resting")) == 2
 }
+
+test "the help says that no morning begins matched" {
+  tab = open_twins()
+  tab.click("How to play")
+  expect tab.has_text(css("dialog"), "No morning begins with every pair matched.")
+}

@@ -10,7 +10,8 @@ pub view Help(on.close) {
     <h2 tabindex="-1" autofocus>"How the teacher listens"</h2>
     <p>
       "You polished the long horns and muddled their sections, which look alike but differ a little in length. "
-      "By sunrise, the two horns on each mat must be equally long."
+      "By sunrise, the two horns on each mat must be equally long. "
+      "No morning begins with every pair matched."
     </p>
     <div class="bowls">
       for rings in [0, 1, 4] {
