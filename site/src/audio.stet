@@ -28,6 +28,10 @@ pub fn wake() {
   if @speakers is none and window.supports("AudioContext") { @speakers = AudioContext() }
 }
 
+fn pitches(rings: Int) -> List<F64> {
+  [-0.5, 0.5].map(side => pitch + side * beat_per_ring * F64(rings))
+}
+
 pub fn blow(rings: Int, length: Duration) {
   if @is_muted { return }
   context = @speakers else return
@@ -44,9 +48,8 @@ pub fn blow(rings: Int, length: Duration) {
   volume.connect(context.destination)
   @note = volume
 
-  for side in [-0.5, 0.5] {
-    horn =
-      OscillatorNode(context, type: :sawtooth, frequency: pitch + side * beat_per_ring * F64(rings))
+  for frequency in pitches(rings) {
+    horn = OscillatorNode(context, type: :sawtooth, frequency: frequency)
     horn.connect(breath)
     horn.start(start)
     horn.stop(end)
