@@ -3,7 +3,7 @@
 A puzzle on a monastery’s roof, in HTML and SVG. You polished the long horns and muddled their sections, and by sunrise the two horns of each pair must be equally long. Your old teacher can’t hear them, but his tea can.
 
     stet run            # serves it at http://127.0.0.1:8080
-    stet test
+    stet test --scripts # needs Chromium and Python
     stet prove
 
 It’s written in Stet, whose pages are experimental. It has been tried only in Chromium.
@@ -58,8 +58,7 @@ These are **only tested:**
 - Damage to the saved text costs just the morning or the win that it’s in, and brings the warning. A diary that isn’t damaged opens whole, without one.
 - Chalk, saving in the browser, replaying a saved move as the right one, and playing in two tabs at once.
 - All that’s drawn and said. Page tests read back the rings in the bowl and the medallions, the charms, the totals and the smile. Colors and focus rings were checked only by eye.
-
-The horns’ sound is made from the ring count alone. A test plays it, but nothing checks how it sounds.
+- The horns’ two notes are 0.9 Hz apart for each ring, and in unison when the tea is still. test/listen.py records the built page in Chromium, and measures the pitches. Nothing checks their tone.
 
 ## The code
 | In site/src | What it has |
