@@ -55,7 +55,7 @@ These are **only tested:**
 - Stepping back and forward gives the same words, reaches only the hints that he has given, and leaves the horns, the cloth and the tea alone.
 - The page gives nothing away before sunrise. Two tabs make the same moves in muddles that give the same clues: either long and short are reversed, or the same horns would win in one and lose in the other. Their words and labels are compared after each step, and the reversal is tried in each lesson. Their drawings are compared at a few moments of “Two pairs”, by a list of attributes.
 - The lists have every muddle, and a seed goes on dealing the same one.
-- Damage to the saved text costs just the morning or the win that it’s in, and brings the warning. A diary that isn’t damaged opens whole, without one.
+- Saved text that can’t be read costs just the morning or the win that it’s in, and brings the warning. A diary that isn’t damaged opens whole, without one.
 - Chalk, saving in the browser, replaying a saved move as the right one, and playing in two tabs at once.
 - All that’s drawn and said. Page tests read back the rings in the bowl and the medallions, the charms, the totals and the smile. Colors and focus rings were checked only by eye.
 - The horns’ two notes are 0.9 Hz apart for each ring, and in unison when the tea is still. test/listen.py records the built page in Chromium, and measures the pitches. Nothing checks their tone.
