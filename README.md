@@ -12,8 +12,10 @@ It’s written in Stet, whose pages are experimental. It has been tried only in 
 - **Sound a pair.** The tea shows one ring for each finger’s width between the two lengths, and the trial is stamped into the sky. Each new trial cools the tea. Thinking doesn’t.
 - **Swap two sections** of one kind, by picking both or by dragging. The smith’s measures say which lengths there are, but not which section has which. Press a medallion to lay its horns out again.
 - **Chalk a guess** by pressing a “?”. Once its six sections are chalked, a medallion shows whether they fit it.
-- **Ask for a hint,** which is free. The teacher says how the last rings could have been made, then what’s certain, and then what to do next. He knows only what you do. From his second hint on, two arrows step back and forward through those that he has given. A trial begins the hints again, and so does a reload.
+- **Ask for a hint,** which is free. The teacher says how the last rings could have been made, then what’s certain, and then what to do next. He knows only what you do. From his second hint on, two arrows step back and forward through those that he has given. A trial begins the hints again, and so does a reload. Whenever every mat’s pair is certain to agree, his last hint keeps those horns.
+- **Ask him** about two sections of one kind, or about the pair on a mat, or press “Why?” beside a fact that he calls certain. That’s free too, over warm tea or cold.
 - **Greet the sunrise** when you’re ready, even if the tea is cold. That ends the morning, and shows the true lengths.
+- **Look back** through the medallions, whether you won or lost.
 
 | Lesson | Horns | Ways to be muddled | Trials of tea | The most that the teacher’s advice needs |
 |-|-:|-:|-:|-:|
@@ -22,11 +24,23 @@ It’s written in Stet, whose pages are experimental. It has been tried only in 
 | The festival | 6 | 8,000 | 14 | 7 |
 | The old horns | 4 | 1,728 | 12 | 5 |
 
-No morning begins with every pair matched, and you may rely on that. The teacher uses it only for his guess over cold tea. What he calls certain, or enough, follows from the cloth and the smith’s measures alone, so that you can check it there. So now and then he suggests a spare trial, and the table counts the matched muddles too.
+No morning begins with every pair matched, and you may rely on that. The teacher uses it only for his guess over cold tea, and after sunrise to say which horns were sure. What he calls certain, or enough, follows from the cloth and the smith’s measures alone, so that you can check it there. So now and then he suggests a spare trial, and the table counts the matched muddles too.
 
 A morning’s number is its seed, so an address such as `?lesson=festival&morning=12` deals the same puzzle to everyone. The browser keeps your wins, and the last hundred mornings that you played. A loss isn’t kept for good: an older morning begins again with warm tea, even if its lengths were shown. Two tabs on one morning share it. If a tab has missed the other’s move, its next move only brings it up to date.
 
 If that diary is damaged, only what can’t be read is lost. A morning begins again, whole, if its record is garbled, lacks a part, or has a move or a chalk mark that its lesson doesn’t. The other mornings stay, and so does every win that can be read. The page says that some saved play couldn’t be read, until the next move or chalk mark. It can’t notice damage that turns one good record into another, and if two then name the same morning, the first stands.
+
+## His answers
+He goes by the cloth and the smith’s measures, and never by chalk. If several answers are possible, he lists them all, smallest first. If only one is, he gives its **reason:** the fewest medallions that make it certain, which is none if the measures are enough. Among equally small sets he takes the one whose last medallion is earliest, then whose last but one is, and so on. He says every way that each one’s rings could have been made, using only the measures, that medallion and those before it in the reason. Those medallions are framed on the cloth, and repeated beside his words.
+
+An answer names its sections or its horns, so it stays true through a swap. It takes the place of any hint, and of the hints’ buttons, until it’s closed. It also goes at the next question, at the next trial (even a repeated one), at sunrise, on a reload, and when the morning changes. He takes no questions while the monks are playing.
+
+## Looking back
+A win is **sure** if its horns match in every muddle that fits the cloth and doesn’t begin matched, and otherwise it’s **lucky.** Both count. Each medallion shows its sections’ true lengths, the two totals, and how many muddles fitted before and after it, counting those that begin matched. If those are equal, it only confirmed what was known.
+
+He says after which medallion the cloth first held enough, by the rule of his last hint, or that it never did. So a win can be sure though the cloth never held enough, and he then says why. After a loss he shows horns that would have won, apart from yours, which stay as they lay. He takes horns that the cloth made certain, or failing that horns that would have been a sure win, or else any that match.
+
+Asking and looking back never change the horns, the cloth, the chalk, the tea or the wins.
 
 ## The rules that it keeps
 These are **proved,** of the code in site/src/rules. A proof covers the calls that return, so that nothing panics or hangs is only tested. So is the page’s part: turning a press into the right move, and showing the answer.
