@@ -5,6 +5,7 @@
 .tea { fill: #bd8248 }
 .depth { fill: #5a2c10; opacity: 0.28 }
 .moon { fill: #fff3d6; opacity: 0.6 }
+.froth { fill: var(--butter); opacity: 0.45 }
 .crest { fill: none; stroke: #ffedc4; stroke-width: 2.6 }
 .trough { fill: none; stroke: #7d4620; stroke-width: 4.2; opacity: 0.7 }
 

@@ -10,8 +10,8 @@ pub view SmallBowl(heat: F64) {
   <ellipse class="tea" cy="-17" rx="18" ry="3.5" stroke="#e6e8f2" stroke-width="1.5"/>
 }
 
-// The bowl as the teacher sees it, from above.
-pub view Bowl(rings: Int, is_trembling: Bool, heat: F64, ...svg) {
+// The bowl as the teacher sees it, from above. `rings` is none while it waits for the horns.
+pub view Bowl(rings: Int?, is_trembling: Bool, heat: F64, ...svg) {
   <svg class="bowl" class.trembling={is_trembling} viewBox="-100 -100 200 200" role="img" ...>
     <circle class="wood" r="99"/>
     <circle class="silver" r="92"/>
@@ -22,7 +22,8 @@ pub view Bowl(rings: Int, is_trembling: Bool, heat: F64, ...svg) {
     if rings == 0 {
       <path class="moon" d="M26-44a20 20 0 1 0 17 28a16.5 16.5 0 0 1-17-28Z"/>
     }
-    for i, radius in ring_radii(rings, 82.0) key i {
+    if rings is none { <Froth/> }
+    for i, radius in ring_radii(rings else 0, 82.0) key i {
       <g class="ripple" style.animation-delay="{i * 50}ms">
         <circle class="trough" cy="1.5" r={radius}/>
         <circle class="crest" r={radius}/>
@@ -36,4 +37,15 @@ pub view Bowl(rings: Int, is_trembling: Bool, heat: F64, ...svg) {
       />
     </g>
   </svg>
+}
+
+// Butter clouds the tea until the horns speak. It lies in patches, so that none looks like a ring.
+view Froth() {
+  <g class="froth">
+    <path class="soft" d="M-62-8Q-58-50-14-54Q10-52-2-34Q-30-30-34-4Q-52 14-62-8Z"/>
+    <path class="soft" d="M-24 30Q4 34 18 8Q30-18 52-16Q70 6 46 42Q14 68-22 52Q-36 38-24 30Z"/>
+    <circle cx="-48" cy="28" r="5"/>
+    <circle cx="-8" cy="-6" r="7"/>
+    <circle cx="30" cy="-44" r="4"/>
+  </g>
 }

@@ -47,7 +47,7 @@ view Tea() {
 
   <figure>
     <Bowl
-      rings={@rings else 0}
+      rings={@rings}
       is_trembling={game.stance == :blowing}
       heat={@heat}
       aria-label="The tea: {@reading}"

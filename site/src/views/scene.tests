@@ -40,6 +40,16 @@ test "the bowl has a ring for each finger, and the teacher smiles only when it's
   expect tab.name_of(css(".bowl")) == "The tea: still"
 }
 
+test "tea that's waiting for the horns doesn't look like tea that lies still" {
+  tab = open_muted("/")
+  expect (tab.count(css(".bowl .froth")), tab.count(css(".bowl .moon"))) == (1, 0)
+  swap(tab, "mouth", "sun", "moon")
+  tab.click("Sound pair 1")
+  expect (tab.count(css(".bowl .froth")), tab.count(css(".bowl .moon"))) == (1, 0)
+  wait(3s)
+  expect (tab.count(css(".bowl .froth")), tab.count(css(".bowl .moon"))) == (0, 1)
+}
+
 test "the tea cools with each trial, and not while the player thinks" {
   tab = open_twins()
   wait(1h)
