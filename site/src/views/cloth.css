@@ -44,6 +44,17 @@ li:nth-child(even) .panel { background-color: #1c276e }
 .charms small { color: var(--wax); font-size: 11px; line-height: 1 }
 .held { background: var(--night); box-shadow: 0 0 0 1.5px var(--saffron) }
 
+.numeral {
+  position: absolute;
+  top: 6px;
+  left: 3px;
+  width: 22px;
+  border-radius: 5px;
+  background: var(--night);
+  font: 700 13px/20px var(--font-sans);
+  text-align: center;
+}
+
 .tick {
   position: absolute;
   top: 6px;
@@ -104,9 +115,21 @@ li:nth-child(even) .panel { background-color: #1c276e }
 
 /* In a narrow window the cloth has several rows, and the blanks shrink to stars. */
 @media (width < 1180px) {
-  .cloth { flex-wrap: wrap; align-items: center; align-content: center; min-height: 160px }
-  li { flex: 0 0 min(25%, 90px); height: 160px }
-  .blank { flex-basis: 24px; height: 28px; padding: 4px 0 0 }
+  /* It's a whole number of panels wide, so it's centered though each row begins at the left. */
+  .cloth {
+    --panel-width: min(90px, round(down, 25vw - 8px, 1px));
+    flex-wrap: wrap;
+    justify-content: start;
+    align-items: center;
+    align-content: center;
+    width: fit-content;
+    max-width: round(down, 100%, var(--panel-width));
+    min-height: 160px;
+    margin: 0 auto;
+  }
+
+  li { flex: none; width: var(--panel-width); height: 160px }
+  .blank { width: 24px; height: 28px; padding: 4px 0 0 }
 }
 
 @media (width < 700px) {

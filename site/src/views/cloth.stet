@@ -12,7 +12,7 @@ pub view Cloth() {
     class.finished={game.revealed is not none and game.morning.is_won()}
     aria-label="The cloth of clues"
   >
-    for i, clue in game.stamped key i { <li><Panel clue={clue}/></li> }
+    for i, clue in game.stamped key i { <li><Panel number={i + 1} clue={clue}/></li> }
     for blank in 0..game.warmth { <li class="blank" aria-hidden="true"></li> }
   </ol>
   if game.stamped.is_empty() and not game.morning.is_over {
@@ -28,12 +28,12 @@ table chalk_verdict(fits: Bool?) -> Str {
   none        => ""
 }
 
-view Panel(clue: Clue) {
+view Panel(number: Int, clue: Clue) {
   live fits_chalk = game.chalk.rings(clue.pair).map(rings => rings == clue.rings)
 
   <button
     class="panel plain"
-    aria-label="{clue.pair.name()}: {words.rings(clue.rings)}{chalk_verdict(@fits_chalk)}"
+    aria-label="{words.medallion(number, clue)}{chalk_verdict(@fits_chalk)}"
     data-tip={if not game.morning.is_over { "Lay these two horns out again" }}
     disabled={game.morning.is_over}
     on.click={game.lay_out([clue.pair])}
@@ -42,6 +42,7 @@ view Panel(clue: Clue) {
     <strong class="count">{words.rings(clue.rings)}</strong>
     <Charms horn={clue.pair.upper}/>
     <Charms horn={clue.pair.lower}/>
+    <span class="numeral">"{number}"</span>
     if @fits_chalk is some(fits) {
       <span class="tick" class.wrong={not fits}>
         if fits { "✓" } else { "✗" }

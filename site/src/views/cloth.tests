@@ -14,6 +14,7 @@ test "each trial fills a blank with a medallion that has its rings and its charm
   expect tab.texts(css(".panel .count")) == ["5 rings", "2 rings", "still"]
   expect [1, 2, 3].map(n => tab.count(css(".cloth li:nth-child({n}) .ring"))) == [5, 2, 0]
   expect tab.count(css(".blank")) == 5
+  expect tab.texts(css(".panel .numeral")) == ["1", "2", "3"]
 
   var drawn = List<Text>()
   for row in 3..=4 {
@@ -50,7 +51,7 @@ test "a medallion lays its horns out again" {
   sound(tab, 2)
   swap(tab, "bell", "sun", "leaf")
   swap(tab, "mouth", "drop", "leaf")
-  tab.click("leaf-leaf-leaf with drop-drop-drop: 1 ring")
+  tab.click("Medallion 1, leaf-leaf-leaf with drop-drop-drop: 1 ring")
   expect charms_on(tab, 2) == "leaf leaf leaf drop drop drop"
 }
 
@@ -61,4 +62,21 @@ test "the section in hand is marked in each trial that it was in" {
   tab.press_in("drop bell", "enter")
   expect tab.name_of(css(".held svg")) == "drop"
   expect tab.count(css(".cloth li:nth-child(2) .held:nth-child(3)")) == 1
+}
+
+test "on a phone, the last row lines up with the one above" {
+  set_time_limit(120s)
+  tab = open_twins()
+  for kind in ["mouth", "middle", "bell"] {
+    for pair in 1..=2 { sound(tab, pair) }
+    swap(tab, kind, "sun", "leaf")
+  }
+
+  for width in [320, 375, 390, 430] {
+    tab.resize(width, 800)
+    boxes = List.filled_by(6, i => tab.bounding_box(css(".cloth li:nth-child({i + 1})")))
+    expect boxes[3].y == boxes[0].y and boxes[4].y > boxes[0].y
+    expect (boxes[4].x, boxes[5].x) == (boxes[0].x, boxes[1].x)
+    expect not tab.overflows_horizontally(css("html"))
+  }
 }
