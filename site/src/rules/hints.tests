@@ -1,5 +1,7 @@
 import random
-import ./horns { Horn }
+import ./by_hand {
+  Way, can_be_sure, either_way_round, fitting, gap, sound_at_random, sound_horns, ways_of,
+}
 import ./roof { Roof }
 
 fn opening(rings: Int) -> Clue { Clue { pair: Roof(1).pair(0), rings } }
@@ -42,17 +44,6 @@ test "when the tea is cold, he asks for no more trials, and owns up to a guess" 
   expect hint.words.ends_with("only a guess.") and hint.pairs.size == 2
   expect muddles.any(muddle => hint.pairs.all(pair => muddle.rings(pair) == 0))
   expect hints(:twins, List.filled(8, opening(3))).last() == hint
-}
-
-fn horn_named(name: Str) -> Horn {
-  charms = name.split('-').list().map(word => Charm.from_name(word) else panic("that's no charm"))
-  Horn { mouth: charms[0], middle: charms[1], bell: charms[2] }
-}
-
-fn sound_horns(edit morning: Morning, upper: Str, lower: Str) {
-  pair = Pair { upper: horn_named(upper), lower: horn_named(lower) }
-  morning.lay_out(pair)
-  morning.sound(morning.roof.nearest_mat(pair))
 }
 
 test "he asks for a spare trial, rather than rely on no morning beginning matched" {
@@ -99,21 +90,8 @@ test "he'd sooner tell what the last clue added than what was known before it" {
 // The rest of this file reads his words back, and judges them by looking at every muddle. It uses
 // nothing from reasoning.stet or insights.stet, so that it can't share their mistakes.
 
-fn gap(muddle: Muddle, kind: Kind, first: Charm, second: Charm) -> Int {
-  lengths = [muddle.mouths, muddle.middles, muddle.bells][Int(kind)]
-  Int(lengths[Int(first)]) - lengths[Int(second)]
-}
-
 fn kind_named(plural: Str) -> Kind {
   Kind.all.first_where(kind => "{kind.name}s" == plural) else panic("that's no kind of section")
-}
-
-// What the mouths, the middles and the bells each add to the rings.
-type Way = [Int; 3]
-
-// The tea can't tell a way from its opposite, so the greater of the two stands for both.
-fn either_way_round(way: Way) -> Way {
-  if (way[0], way[1], way[2]) < (0, 0, 0) { [-way[0], -way[1], -way[2]] } else { way }
 }
 
 fn read_way(words: Str) -> Way {
@@ -130,12 +108,7 @@ fn read_way(words: Str) -> Way {
 }
 
 fn check_ways(words: Str, clue: Clue, left: [Muddle]) {
-  (upper, lower) = (clue.pair.upper, clue.pair.lower)
-  var untold = Set.of(left.map(muddle => either_way_round([
-    gap(muddle, :mouth, upper.mouth, lower.mouth),
-    gap(muddle, :middle, upper.middle, lower.middle),
-    gap(muddle, :bell, upper.bell, lower.bell),
-  ])))
+  var untold = ways_of(clue.pair, left)
   beginning = if untold.size == 1 { "can mean only one thing: " } else { "could mean " }
   ending = if untold.size > 3 { "; and there are other ways." } else { "." }
   listed = words.strip_prefix("The last medallion {beginning}")?.strip_suffix(ending)
@@ -193,33 +166,6 @@ fn check_certainties(told: [Hint], lesson: Lesson, all: [Muddle], left: [Muddle]
   }
 }
 
-// Whether the sections that aren't in `used` make pairs that agree in all of `left`.
-fn can_be_sure(charms: [Charm], left: [Muddle], used: [Horn]) -> Bool {
-  var horns = List<Horn>()
-  for mouth in charms.filter(charm => used.all(horn => horn.mouth != charm)) {
-    for middle in charms.filter(charm => used.all(horn => horn.middle != charm)) {
-      for bell in charms.filter(charm => used.all(horn => horn.bell != charm)) {
-        horns.push(Horn { mouth, middle, bell })
-      }
-    }
-  }
-
-  for upper in horns.filter(horn => horn.mouth == horns[0].mouth) {
-    for lower in horns {
-      if upper.mouth == lower.mouth or upper.middle == lower.middle or upper.bell == lower.bell {
-        continue
-      }
-
-      if left.all(muddle => muddle.length(upper) == muddle.length(lower))
-          and can_be_sure(charms, left, used + [upper, lower]) {
-        return true
-      }
-    }
-  }
-
-  horns.is_empty()
-}
-
 fn check_next_step(hint: Hint, morning: Morning, left: [Muddle]) {
   pair_count = morning.lesson.pair_count
   is_sure = can_be_sure(Charm.all[..2 * pair_count], left, [])
@@ -241,7 +187,7 @@ fn check_next_step(hint: Hint, morning: Morning, left: [Muddle]) {
 }
 
 fn check_hints(morning: Morning, all: [Muddle]) {
-  left = all.filter(muddle => morning.clues.all(clue => muddle.rings(clue.pair) == clue.rings))
+  left = fitting(all, morning.clues)
   told = hints(morning.lesson, morning.clues)
   check_ways(told[0].words, morning.clues[morning.clues.size - 1], left)
   check_certainties(told[1..told.size - 1], morning.lesson, all, left)
@@ -252,13 +198,9 @@ test "all that he says is true, and as much as can be known, however the tea is 
   set_time_limit(120s)
   lesson = each(Lesson.first, Lesson.twins, Lesson.festival, Lesson.heirlooms)
   all = lesson.muddles()
-  charms = Charm.all[..2 * lesson.pair_count]
   var morning = Morning(lesson, seed), rng = random.new(seed)
   while morning.trials_left() > 0 {
-    kind = Kind.all[rng.below(3)]
-    morning.swap(kind, charms[rng.below(charms.size)], charms[rng.below(charms.size)])
-    warmth = morning.trials_left()
-    morning.sound(rng.below(lesson.pair_count))
-    if morning.trials_left() < warmth { check_hints(morning, all) }
+    sound_at_random(edit morning, edit rng)
+    check_hints(morning, all)
   }
 }

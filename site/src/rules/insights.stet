@@ -11,7 +11,7 @@ pub spec fn is_true_of(fact: Fact, muddle: Muddle) -> Bool {
   first + fact.gap == second or second + fact.gap == first
 }
 
-fn difference(muddle: Muddle, kind: Kind, first: Charm, second: Charm) -> Int {
+pub fn difference(muddle: Muddle, kind: Kind, first: Charm, second: Charm) -> Int {
   Int(muddle.fingers(Section { kind, charm: first }))
     - muddle.fingers(Section { kind, charm: second })
 }
