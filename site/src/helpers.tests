@@ -56,3 +56,39 @@ pub fn match_twins(tab: BrowserTab) {
 }
 
 pub fn said(tab: BrowserTab) -> Text { tab.texts(css(".words p")).join(" ") }
+
+// Swaps sections until the mats begin with these horns, such as "sun-moon-leaf".
+pub fn lay_horns(tab: BrowserTab, horns: [Str]) {
+  for i, horn in horns {
+    for place, wanted in horn.split('-').list() {
+      lying = charms_on(tab, i / 2 + 1)
+      charm = lying.split(' ').list()[i % 2 * 3 + place]
+      if charm != wanted { swap(tab, ["mouth", "middle", "bell"][place], charm, wanted) }
+    }
+  }
+}
+
+pub fn try_horns(tab: BrowserTab, upper: Str, lower: Str) {
+  lay_horns(tab, [upper, lower])
+  sound(tab, 1)
+}
+
+// These make 5, 1, 5 and 4 rings in `open_twins`.
+pub fn make_four_trials(tab: BrowserTab) {
+  for pair in 1..=2 { sound(tab, pair) }
+  try_horns(tab, "moon-sun-sun", "sun-moon-moon")
+  try_horns(tab, "sun-sun-sun", "leaf-moon-leaf")
+}
+
+// Those four trials make these certain to match.
+pub fn lay_winning_twins(tab: BrowserTab) {
+  lay_horns(tab, ["sun-sun-sun", "moon-leaf-drop", "leaf-moon-moon", "drop-drop-leaf"])
+}
+
+// His answer, and then what he says of each medallion in its reason.
+pub fn reply(tab: BrowserTab) -> List<Text> { tab.texts(css(".reply p")) }
+
+pub fn ask_about_pair(tab: BrowserTab, pair: Int) -> List<Text> {
+  tab.click("Ask about pair {pair}")
+  reply(tab)
+}

@@ -60,7 +60,7 @@ fn describe_patterns(all: [List<Share>]) -> Text {
   "The last medallion could mean {told}{if all.size > patterns_told { "; and there are other ways" } else { "" }}."
 }
 
-fn describe_pattern(pattern: [Share]) -> Text {
+pub fn describe_pattern(pattern: [Share]) -> Text {
   if pattern.is_empty() { return "that each section lay beside its twin" }
   var text = ""
   for i, share in pattern {

@@ -8,6 +8,13 @@ import ./reasoning { possible }
 
 pub type Question = sections(kind: Kind, first: Charm, second: Charm) | pair(Pair)
 
+pub fn Question.is_about(self, section: Section) -> Bool {
+  match self {
+    :sections(kind, first, second) => section.kind == kind and [first, second].has(section.charm)
+    :pair(pair) => pair.has(section)
+  }
+}
+
 // The fingers between the two sections, or the rings that the pair would make.
 fn Question.answer_in(self, muddle: Muddle) -> Int {
   match self {

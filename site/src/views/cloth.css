@@ -55,6 +55,21 @@ li:nth-child(even) .panel { background-color: #1c276e }
   text-align: center;
 }
 
+/* A medallion that he's speaking of gets a frame, and its number a pointed tag. */
+.framed { box-shadow: inset 0 0 0 4px var(--wax) }
+.framed:focus-visible { outline-offset: -8px }
+.framed .numeral {
+  top: 0;
+  left: 0;
+  width: 27px;
+  padding: 4px 0 11px;
+  border-radius: 0;
+  background: var(--wax);
+  color: var(--night);
+  font-size: 16px;
+  clip-path: polygon(0 0, 100% 0, 100% 70%, 50% 100%, 0 70%);
+}
+
 .tick {
   position: absolute;
   top: 6px;

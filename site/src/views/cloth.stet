@@ -1,6 +1,7 @@
 // The cloth of clues in the sky, with a blank for each trial that the tea is still warm enough for.
 import ../art/medallion { Medallion }
 import ../art/sections { CharmIcon }
+import ../asking
 import ../game
 import ../rules/horns { Horn, Kind }
 import ../rules/morning { Clue }
@@ -30,10 +31,13 @@ table chalk_verdict(fits: Bool?) -> Str {
 
 view Panel(number: Int, clue: Clue) {
   live fits_chalk = game.chalk.rings(clue.pair).map(rings => rings == clue.rings)
+  live is_cited = asking.cites(number - 1)
+  live mention = if @is_cited { ". It’s part of his reason" } else { "" }
 
   <button
     class="panel plain"
-    aria-label="{words.medallion(number, clue)}{chalk_verdict(@fits_chalk)}"
+    class.framed={@is_cited}
+    aria-label="{words.medallion(number, clue)}{chalk_verdict(@fits_chalk)}{@mention}"
     data-tip={if not game.morning.is_over { "Lay these two horns out again" }}
     disabled={game.morning.is_over}
     on.click={game.lay_out([clue.pair])}
@@ -51,7 +55,7 @@ view Panel(number: Int, clue: Clue) {
   </button>
 }
 
-view Charms(horn: Horn) {
+pub view Charms(horn: Horn) {
   <span class="charms">
     for kind in Kind.all {
       section = horn.section(kind)

@@ -2,29 +2,20 @@
 import icons { Icon }
 import widgets/dialog
 import ../address
+import ../asking
 import ../game
 import ../hinting
 import ../rules/horns { Kind }
 import ../rules/lessons { Lesson }
 import ../story
+import ./reply { ReplyCard }
 
 pub view Counsel() {
   <div class="counsel" tabindex="-1">
-    // These come before his words, so that they stay under the finger when the words grow longer.
-    if hinting.given > 1 {
-      <div class="steps" role="group" aria-label="His hints">
-        <StepButton by={-1} label="Earlier hint"><Icon name={icons.chevron_left}/></StepButton>
-        <span>"Hint {hinting.place}"</span>
-        <StepButton by={1} label="Later hint"><Icon name={icons.chevron_right}/></StepButton>
-      </div>
-    }
-    <div class="words" role="status">
-      if game.revealed is not none { <Verdict/> }
-      <p>{story.line}</p>
-    </div>
+    if asking.shown is some(reply) { <ReplyCard reply={reply}/> } else { <Remarks/> }
     <div class="answers">
       if not game.morning.is_over {
-        <HintButton/>
+        if asking.shown is none { <HintButton/> }
         <button
           class.primary={game.all_agree or game.warmth == 0}
           aria-disabled={game.stance != :resting}
@@ -36,6 +27,21 @@ pub view Counsel() {
         <Onward/>
       }
     </div>
+  </div>
+}
+
+view Remarks() {
+  // These come before his words, so that they stay under the finger when the words grow longer.
+  if hinting.given > 1 {
+    <div class="steps" role="group" aria-label="His hints">
+      <StepButton by={-1} label="Earlier hint"><Icon name={icons.chevron_left}/></StepButton>
+      <span>"Hint {hinting.place}"</span>
+      <StepButton by={1} label="Later hint"><Icon name={icons.chevron_right}/></StepButton>
+    </div>
+  }
+  <div class="words" role="status">
+    if game.revealed is not none { <Verdict/> }
+    <p>{story.line}</p>
   </div>
 }
 

@@ -14,8 +14,9 @@
 
 .mat.agreed { box-shadow: 0 0 0 2px var(--butter), 0 0 26px #f4a81d55 }
 
-footer { display: flex; align-items: center; gap: 10px; margin-top: 6px; min-height: 40px }
-footer button { margin-left: auto; flex: none }
+footer { display: flex; align-items: center; gap: 6px; margin-top: 6px; min-height: 40px }
+footer > div { margin-right: auto }
+footer button { flex: none }
 .heard { margin: 0; font: 1.1rem/1.15 var(--font-heading) }
 .agreed .heard { color: var(--butter) }
 

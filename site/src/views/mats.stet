@@ -1,5 +1,6 @@
 // The mats on the roof, where the horns are fitted together.
 import ../art/sections { SectionShape, section_width }
+import ../asking
 import ../game
 import ../hinting
 import ../rules/horns { Horn, Kind, Pair, Section }
@@ -29,6 +30,14 @@ view Mat(mat: Int, pair: Pair) {
         <Totals pair={pair}/>
       </div>
       if game.revealed is none {
+        <button
+          id="ask-pair-{mat}"
+          aria-label="Ask about pair {mat + 1}"
+          aria-disabled={not asking.can_ask}
+          on.click={asking.ask(:pair(pair), "ask-pair-{mat}")}
+        >
+          "Ask"
+        </button>
         <button class="primary" aria-disabled={not game.can_sound} on.click={game.sound(mat)}>
           "Sound pair {mat + 1}"
         </button>
@@ -49,7 +58,7 @@ view HornRow(horn: Horn) {
 view Piece(section: Section) {
   <button
     class="piece plain"
-    class.pointed={hinting.points_at(section)}
+    class.pointed={if asking.shown is none { hinting.points_at(section) } else { asking.is_about(section) }}
     class.fits={game.held?.kind == section.kind}
     aria-label={section.name()}
     aria-pressed={game.held == section}
