@@ -1,7 +1,7 @@
 import test_tabs { BrowserTab, css, wait }
 import ./helpers {
-  ask_about_pair, lay_horns, lay_winning_twins, make_four_trials, open_muted, open_twins, reply,
-  risk_sunrise, said, sound, swap,
+  ask_about, ask_about_pair, lay_horns, lay_winning_twins, make_four_trials, open_full_festival,
+  open_muted, open_twins, reply, risk_sunrise, said, sound, swap,
 }
 
 with test_tabs
@@ -82,4 +82,91 @@ test "he takes no question while the monks are playing" {
   tab.click("Sound pair 1")
   tab.press_in("Ask about pair 1", "enter")
   expect tab.is_disabled("Ask about pair 1") and reply(tab).is_empty()
+  tab.press_in("Ask about sections", "enter")
+  expect tab.count(css("dialog")) == 0
+}
+
+test "he says so when the smith's measures are enough" {
+  expect ask_about(open_muted("/"), "bell", "sun", "moon") == [
+    "“The sun and moon bells are certain to be 3 fingers apart, by the smith’s measures alone.”",
+  ]
+}
+
+test "he answers from the cloth, whatever is chalked" {
+  tab = open_twins()
+  for pair in 1..=2 { sound(tab, pair) }
+  if each(false, true) {
+    for charm in ["sun", "moon", "leaf", "drop"] {
+      for kind in ["mouth", "middle", "bell"] { tab.click("Chalk for the {charm} {kind}: none") }
+    }
+
+    tab.click("Chalk for the leaf mouth: +0")
+  }
+
+  expect ask_about(tab, "bell", "sun", "leaf")
+    == ["“The sun and leaf bells could be the same length, or be 3 fingers apart.”"]
+  expect ask_about(tab, "mouth", "leaf", "drop") == [
+    "“The leaf and drop mouths are certain to be the same length, by medallion 1.”",
+    "Medallion 1: 5 rings. It can mean only one thing: 3 from the bells, plus 2 from the middles.",
+  ]
+  lay_horns(tab, ["sun-sun-sun", "leaf-moon-leaf"])
+  expect ask_about_pair(tab, 1)
+    == ["“The horns sun-sun-sun and leaf-moon-leaf could make 1, 3, 4 or 6 rings.”"]
+}
+
+test "it takes two different sections of one kind to ask, and choosing them moves nothing" {
+  tab = open_muted("/?lesson=heirlooms&morning=1")
+  tab.press_in("Ask about sections", "enter")
+  expect tab.count(css(".choices button")) == 12
+  for section in ["sun bell", "sun bell", "moon bell", "drop middle"] {
+    tab.press_in("The {section}", "enter")
+  }
+
+  expect tab.texts(css("dialog p")) == ["The drop middle, and which other middle?"]
+  tab.press_in("The sun middle", "enter")
+  expect reply(tab) == ["“The drop and sun middles could be 1, 2 or 3 fingers apart.”"]
+  expect tab.is_focused(css(".reply > p")) and tab.count(css(".pointed")) == 2
+  tab.press("escape")
+  expect tab.is_focused("Ask about sections") and tab.stored(:local, "diary") is none
+}
+
+test "he gives every way, where his first hint stops at three" {
+  tab = open_muted("/?lesson=heirlooms&morning=1")
+  lay_horns(tab, ["sun-sun-sun", "leaf-leaf-leaf"])
+  sound(tab, 1)
+
+  // One ring can be made in four ways with equal bells, and in four with unequal ones.
+  ways = ask_about_pair(tab, 1)[1]
+  expect ways.starts_with("Medallion 1: 1 ring. It could mean 1 from the middles; or ")
+  expect ways.split_text("; or ").list().size == 8
+}
+
+test "over cold tea he gives the earliest reason, and on a phone it's all in sight" {
+  set_time_limit(120s)
+  tab = open_full_festival()
+  expect tab.texts(css(".panel .count")).map(count => Text(count.cut(' ').0)).join(" ")
+    == "3 3 still 2 2 4 2 1 1 1 4 2 still 6"
+  expect tab.texts(css(".warmth")) == ["The tea is cold"]
+  tab.resize(390, 800)
+  for (kind, first, second, gap, reason) in [
+    ("mouth", "sun", "moon", "1 finger", "1 and 14"),
+    ("middle", "drop", "star", "2 fingers", "5 and 6"),
+    ("mouth", "sun", "star", "1 finger", "10 and 12"),
+  ] {
+    tab.tap("Ask about sections")
+    for charm in [first, second] { tab.tap("The {charm} {kind}") }
+    expect reply(tab)[0]
+      == "“The {first} and {second} {kind}s are certain to be {gap} apart, by medallions {reason}.”"
+    expect framed(tab).join(" and ") == reason and tab.count(css(".reply .medallion")) == 2
+    expect_reply_in_sight(tab)
+  }
+
+  tab.tap("Ask about pair 3")
+  expect_reply_in_sight(tab)
+}
+
+fn expect_reply_in_sight(tab: BrowserTab) {
+  (scene, card) = (tab.bounding_box(css(".scene")), tab.bounding_box(css(".reply")))
+  expect 0.0 <= scene.y + scene.height <= card.y and card.y + card.height <= 800.0
+  expect not tab.overflows_horizontally(css("html"))
 }

@@ -92,3 +92,29 @@ pub fn ask_about_pair(tab: BrowserTab, pair: Int) -> List<Text> {
   tab.click("Ask about pair {pair}")
   reply(tab)
 }
+
+pub fn ask_about(tab: BrowserTab, kind: Str, first: Str, second: Str) -> List<Text> {
+  tab.click("Ask about sections")
+  for charm in [first, second] { tab.click("The {charm} {kind}") }
+  reply(tab)
+}
+
+// The festival's first morning, played until the tea is cold.
+pub fn open_full_festival() -> BrowserTab {
+  tab = open_muted("/?lesson=festival&morning=1")
+  for pair in 1..=3 { sound(tab, pair) }
+  for (kind, first, second, one, other) in [
+    ("mouth", "moon", "leaf", 1, 2),
+    ("middle", "drop", "star", 2, 3),
+    ("bell", "sun", "peak", 1, 3),
+    ("bell", "moon", "leaf", 1, 2),
+    ("mouth", "sun", "star", 1, 3),
+  ] {
+    swap(tab, kind, first, second)
+    for pair in [one, other] { sound(tab, pair) }
+  }
+
+  swap(tab, "middle", "sun", "moon")
+  sound(tab, 1)
+  tab
+}

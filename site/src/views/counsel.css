@@ -4,9 +4,7 @@
   align-items: center;
   justify-content: center;
   gap: 8px 24px;
-  width: min(100%, 1120px);
   min-height: 54px;
-  margin: 0 auto;
   outline: none;
 }
 

@@ -9,6 +9,7 @@ import ../rules/horns { Kind }
 import ../rules/lessons { Lesson }
 import ../story
 import ./reply { ReplyCard }
+import ./section_picker { AskAboutSections }
 
 pub view Counsel() {
   <div class="counsel" tabindex="-1">
@@ -16,6 +17,7 @@ pub view Counsel() {
     <div class="answers">
       if not game.morning.is_over {
         if asking.shown is none { <HintButton/> }
+        <AskAboutSections key={game.id}/>
         <button
           class.primary={game.all_agree or game.warmth == 0}
           aria-disabled={game.stance != :resting}
