@@ -114,6 +114,34 @@ test "he answers from the cloth, whatever is chalked" {
     == ["“The horns sun-sun-sun and leaf-moon-leaf could make 1, 3, 4 or 6 rings.”"]
 }
 
+test "a certain fact's Why gives its reason, and closing that returns to the hint" {
+  tab = open_twins()
+  make_four_trials(tab)
+  tab.click("Ask for a hint")
+  tab.click("Tell me more")
+  hint = said(tab)
+  expect hint.contains("The sun and leaf middles are the same length. Why?")
+  expect tab.count(css(".why")) == 3
+  tab.press_in("Why? The middles", "enter")
+  expect reply(tab) == [
+    "“The sun and leaf middles are certain to be the same length, by medallions 1, 2 and 4.”",
+    "Medallion 1: 5 rings. It can mean only one thing: 3 from the bells, plus 2 from the middles.",
+    "Medallion 2: 1 ring. It can mean only one thing: 3 from the bells, less 2 from the middles.",
+    "Medallion 4: 4 rings. It can mean only one thing: 3 from the bells, plus 2 from the middles, less 1 from the mouths.",
+  ]
+  expect tab.is_focused(css(".reply > p"))
+  tab.click("Close his answer")
+  expect said(tab) == hint and tab.is_visible("Hint 2") and tab.is_focused("Why? The middles")
+
+  // Without the medallions before it, the fourth has a second way.
+  expect ask_about(tab, "bell", "sun", "leaf") == [
+    "“The sun and leaf bells are certain to be 3 fingers apart, by medallion 4.”",
+    "Medallion 4: 4 rings. It could mean 3 from the bells, plus 1 from the mouths; or 3 from the bells, plus 2 from the middles, less 1 from the mouths.",
+  ]
+  tab.click("Close his answer")
+  expect said(tab) == hint
+}
+
 test "it takes two different sections of one kind to ask, and choosing them moves nothing" {
   tab = open_muted("/?lesson=heirlooms&morning=1")
   tab.press_in("Ask about sections", "enter")

@@ -49,7 +49,7 @@ test "the player can step back through his hints and forward again, after laying
   saved = tab.stored(:local, "diary")
   meaning =
     "“The last medallion can mean only one thing: 3 from the bells, less 2 from the middles.”"
-  certain = "“This much is certain. The sun and moon mouths are the same length. The sun and moon middles are 2 fingers apart. The sun and moon bells are 3 fingers apart.”"
+  certain = "“This much is certain. The sun and moon mouths are the same length. Why? The sun and moon middles are 2 fingers apart. Why? The sun and moon bells are 3 fingers apart.” Why?"
   advice = "“Try sun-sun-sun with leaf-moon-leaf. Those two would tell us a good deal.” The horns lie ready."
   for (button, expected, is_end) in [
     ("Earlier hint", certain, false),

@@ -9,8 +9,8 @@ import ./roof { Roof, can_build }
 
 const patterns_told = 3
 
-// `pairs` has any horns that he points at.
-pub data Hint { words: Text, pairs: List<Pair> = [] }
+// `facts` has any that he goes on to tell, and `pairs` any horns that he points at.
+pub data Hint { words: Text, facts: List<Fact> = [], pairs: List<Pair> = [] }
 
 // A real morning with these clues could have this muddle.
 spec fn could_be_today(muddle: Muddle, lesson: Lesson, clues: [Clue]) -> Bool {
@@ -47,7 +47,7 @@ pub fn hints(lesson: Lesson, clues: [Clue]) -> List<Hint> {
   var found: List<Hint> = [Hint { words: describe_patterns(patterns(muddles, latest.pair)) }]
   news = newest_facts(lesson, clues)
   if not news.is_empty() {
-    found.push(Hint { words: "This much is certain. {news.map(describe_fact).join(" ")}" })
+    found.push(Hint { words: "This much is certain.", facts: news })
   }
 
   found.push(next_step(lesson, muddles, clues.size < lesson.trials))
@@ -103,7 +103,7 @@ pub proof fn certain_facts_are_borne_out(morning: Morning, measured: Muddle, tri
   }
 }
 
-fn describe_fact(fact: Fact) -> Text {
+pub fn describe_fact(fact: Fact) -> Text {
   gap = if fact.gap == 0 {
     "the same length"
   } else {

@@ -6,6 +6,8 @@ import ./roof { Roof }
 
 fn opening(rings: Int) -> Clue { Clue { pair: Roof(1).pair(0), rings } }
 
+fn spoken(hint: Hint) -> Text { ([hint.words] + hint.facts.map(describe_fact)).join(" ") }
+
 test "the first hint gives the ways that the rings could have been made" {
   (lesson, rings, meaning) = each(
     (
@@ -33,7 +35,7 @@ test "a long list of patterns is cut short, and says so" {
 }
 
 test "the second hint says what's certain, if anything is" {
-  expect hints(:twins, [opening(5)])[1].words
+  expect spoken(hints(:twins, [opening(5)])[1])
     == "This much is certain. The sun and moon mouths are the same length. The sun and moon middles are 2 fingers apart. The sun and moon bells are 3 fingers apart."
   expect hints(:twins, [opening(3)]).size == 2
 }
@@ -84,7 +86,7 @@ test "he'd sooner tell what the last clue added than what was known before it" {
   var roof = Roof(2)
   roof.swap(:bell, :sun, :leaf)
   certain = hints(:twins, [opening(5), Clue { pair: roof.pair(0), rings: 2 }])[1]
-  expect certain.words.ends_with("The sun and drop bells are the same length.")
+  expect spoken(certain).ends_with("The sun and drop bells are the same length.")
 }
 
 // The rest of this file reads his words back, and judges them by looking at every muddle. It uses
@@ -154,7 +156,7 @@ fn check_certainties(told: [Hint], lesson: Lesson, all: [Muddle], left: [Muddle]
     choices = true_sentences(lesson, kind, all, left)
     if choices.is_empty() { continue }
     sentences.add(
-      choices.first_where(choice => told.any(hint => hint.words.contains(choice)))
+      choices.first_where(choice => told.any(hint => spoken(hint).contains(choice)))
         else panic("he says nothing true of this kind")
     )
   }
@@ -162,7 +164,7 @@ fn check_certainties(told: [Hint], lesson: Lesson, all: [Muddle], left: [Muddle]
   if sentences.is_empty() {
     expect told.is_empty()
   } else {
-    expect told == [Hint { words: "This much is certain.{sentences}" }]
+    expect told.map(spoken) == ["This much is certain.{sentences}"] and told[0].pairs.is_empty()
   }
 }
 

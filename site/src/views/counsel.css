@@ -11,6 +11,18 @@
 .steps { display: flex; align-items: center; align-self: start; gap: 8px; margin-top: 9px; color: var(--mist); font-variant-numeric: tabular-nums }
 .words { flex: 1 1 420px; font: 1.15rem/1.35 var(--font-heading) }
 .words p { display: inline }
+.why {
+  display: inline-block;
+  min-height: 0;
+  padding: 0 10px;
+  border-radius: 12px;
+  background: var(--secondary);
+  color: var(--butter);
+  font: 600 0.85rem/24px var(--font-sans);
+  cursor: pointer;
+}
+
+.why:hover { background: var(--border) }
 h2 { display: inline; margin-right: 0.4em; font: inherit; font-weight: 700; color: var(--saffron) }
 .answers { display: flex; flex-wrap: wrap; justify-content: center; gap: 8px }
 

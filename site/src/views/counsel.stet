@@ -5,7 +5,9 @@ import ../address
 import ../asking
 import ../game
 import ../hinting
+import ../rules/hints { describe_fact }
 import ../rules/horns { Kind }
+import ../rules/insights { Fact }
 import ../rules/lessons { Lesson }
 import ../story
 import ./reply { ReplyCard }
@@ -43,8 +45,29 @@ view Remarks() {
   }
   <div class="words" role="status">
     if game.revealed is not none { <Verdict/> }
-    <p>{story.line}</p>
+    if hinting.shown is some(hint) and not hint.facts.is_empty() {
+      <p>
+        "“{hint.words}"
+        for i, fact in hint.facts key fact.kind {
+          " {describe_fact(fact)}{if i == hint.facts.size - 1 { "”" } else { "" }} "
+          <Why fact={fact}/>
+        }
+      </p>
+    } else {
+      <p>{story.line}</p>
+    }
   </div>
+}
+
+view Why(fact: Fact) {
+  <button
+    id="why-{fact.kind.name}"
+    class="why plain"
+    aria-label="Why? The {fact.kind.plural}"
+    on.click={asking.ask(:sections(fact.kind, fact.first, fact.second), "why-{fact.kind.name}")}
+  >
+    "Why?"
+  </button>
 }
 
 // This stays one button as its job changes, so that it keeps the keyboard's focus.
