@@ -11,7 +11,9 @@ pub var place = 0
 
 tested claim min(1, @prepared.size) <= @place <= @given <= @prepared.size
 
-pub live shown: Hint? = @prepared[..@place].last()
+pub live shown: Hint? =
+  @prepared[..@place].last()?.for_roof(game.morning.roof, game.morning.lesson, game.stamped)
+
 pub live has_more = @place < @prepared.size
 
 pub live is_followed = @shown is some(hint)

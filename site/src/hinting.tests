@@ -1,5 +1,7 @@
 import test_tabs { BrowserTab, css, wait }
-import ./helpers { charms_on, open_muted, open_twins, said, sound, swap }
+import ./helpers {
+  charms_on, lay_winning_twins, make_four_trials, open_muted, open_twins, said, sound, swap,
+}
 
 with test_tabs
 
@@ -40,6 +42,34 @@ test "a novice who does just what the teacher says wins each lesson" {
   if tab.is_visible("Blow the horns") { tab.click("Blow the horns") }
   wait(10s)
   expect tab.has_text(css(".words h2"), "Matched in")
+}
+
+test "his last hint keeps horns that are certain to match, whenever they were laid out" {
+  tab = open_twins()
+  make_four_trials(tab)
+  buttons = ["Ask for a hint", "Tell me more", "Tell me more"]
+  heard_before = each(0..=3)
+  for button in buttons[..heard_before] { tab.click(button) }
+  lay_winning_twins(tab)
+  for button in buttons[heard_before..] { tab.click(button) }
+  expect said(tab).ends_with("without another trial.” The horns lie ready.")
+  tab.press_in("Lay them out", "enter")
+  expect charms_on(tab, 1) == "sun sun sun moon leaf drop"
+  expect charms_on(tab, 2) == "leaf moon moon drop drop leaf"
+
+  // Once they're spoiled, he goes back to horns of his own.
+  swap(tab, "bell", "sun", "moon")
+  tab.click("Lay them out")
+  expect said(tab).ends_with("The horns lie ready.")
+  expect charms_on(tab, 2) == "leaf moon leaf drop drop moon"
+}
+
+test "his last hint doesn't keep horns that would win only by luck" {
+  tab = open_twins()
+  for pair in 1..=2 { sound(tab, pair) }
+  lay_winning_twins(tab)
+  take_plainest_hint(tab)
+  expect [1, 2].any(pair => charms_on(tab, pair) == "sun sun sun leaf moon leaf")
 }
 
 test "the player can step back through his hints and forward again, after laying the horns out" {

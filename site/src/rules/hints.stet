@@ -54,6 +54,23 @@ pub fn hints(lesson: Lesson, clues: [Clue]) -> List<Hint> {
   found
 }
 
+// His hints don't depend on how the horns lie, except that he won't disturb a certain win.
+pub fn Hint.for_roof(self, roof: Roof, lesson: Lesson, clues: [Clue]) -> Hint {
+  spec is_certain = every muddle in lesson.muddles() {
+    if every clue in clues { muddle.rings(clue.pair) == clue.rings } { roof.is_matched(muddle) }
+  }
+
+  claim if is_certain and not @pairs.is_empty() {
+    result.pairs.size == roof.pair_count() and every mat, pair in result.pairs { pair == roof.pair(mat) }
+  } else {
+    identical(result, self)
+  }
+
+  if @pairs.is_empty() { return self }
+  always_wins = possible(lesson.muddles(), clues).all(muddle => roof.is_matched(muddle))
+  if always_wins { Hint { ..self, pairs: roof.pairs() } } else { self }
+}
+
 fn describe_patterns(all: [List<Share>]) -> Text {
   told = all[..min(all.size, patterns_told)].map(pattern => describe_pattern(pattern)).join("; or ")
   if all.size == 1 { return "The last medallion can mean only one thing: {told}." }
