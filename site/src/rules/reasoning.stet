@@ -43,7 +43,7 @@ pub fn advise(lesson: Lesson, muddles: [Muddle]) -> Advice {
 }
 
 // Looks for an arrangement that wins in all the muddles, leaving the mats before `mat` as they are.
-fn sure_roof(roof: Roof, muddles: [Muddle], mat: Size = 0) -> Roof? {
+pub fn sure_roof(roof: Roof, muddles: [Muddle], mat: Size = 0) -> Roof? {
   claim if result is some(sure) {
     sure.pair_count() == roof.pair_count() and every muddle in muddles { sure.is_matched(muddle) }
   }
