@@ -5,6 +5,7 @@ import ./keys
 import ./views/cloth { Cloth }
 import ./views/counsel { Counsel, Measures }
 import ./views/header { Header }
+import ./views/look_back { LookBack }
 import ./views/mats { Mats }
 import ./views/scene { Scene }
 
@@ -29,6 +30,7 @@ view Page() {
     <Scene/>
     <div class="workplace">
       <Counsel/>
+      <LookBack/>
       <Mats/>
       <Measures/>
     </div>

@@ -152,5 +152,5 @@ test "horns that would win look just like horns that would lose, until they're b
   for tab in players.tabs { tab.click("Blow the horns") }
   wait(10s)
   expect players.tabs.flat_map(tab => tab.texts(css(".words h2")))
-    == ["Matched in 1 trial.", "Not this morning."]
+    == ["Matched in 1 trial: a lucky win.", "Not this morning."]
 }

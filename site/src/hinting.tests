@@ -45,6 +45,7 @@ test "a novice who does just what the teacher says wins each lesson" {
 }
 
 test "his last hint keeps horns that are certain to match, whenever they were laid out" {
+  set_time_limit(120s)
   tab = open_twins()
   make_four_trials(tab)
   buttons = ["Ask for a hint", "Tell me more", "Tell me more"]

@@ -1,6 +1,7 @@
 // What's said and done on the roof, as the morning goes on.
 import ./game
 import ./hinting
+import ./rules/hindsight { Grounds, Hindsight }
 import ./rules/lessons { Lesson }
 import ./words
 
@@ -45,4 +46,23 @@ table opening(lesson: Lesson) -> Str {
   :twins     => "Four horns today, and each needs a partner of its own length. Change one thing at a time, and watch what the rings do."
   :festival  => "Six horns for the festival. They can’t all be twins, so remember that a long mouth and a long middle make up for a long bell."
   :heirlooms => "These were my own teacher’s, and have been mended so often that hardly two pieces are alike. Read the smith’s measures first."
+}
+
+// What he says of the cloth, and then of the winning horns, when he looks back.
+pub fn review(seen: Hindsight) -> Text {
+  cloth = if seen.enough_after is some(number) {
+    "The cloth first held all that you needed after medallion {number}."
+  } else {
+    "By itself, the cloth never held all that you needed."
+  }
+
+  if not game.morning.is_won() { return cloth }
+  "{cloth} {about_win(seen.grounds, seen.enough_after is not none)}"
+}
+
+table about_win(grounds: Grounds, was_enough: Bool) -> Str {
+  :cloth    | _     => "Your horns match in every muddle that fits it."
+  :promise  | _     => "Your horns would lose only in muddles that begin with every pair matched. I count those, since the cloth doesn’t rule them out. But no morning begins that way, so your win was sure."
+  :daylight | true  => "It made other horns certain. Yours match in only some of the muddles that fit it, and happily today’s was one."
+  :daylight | false => "Your horns match in only some of the muddles that fit it, and happily today’s was one."
 }

@@ -82,4 +82,3 @@ pub fn can_be_sure(charms: [Charm], left: [Muddle], used: [Horn]) -> Bool {
 
   horns.is_empty()
 }
-

@@ -61,7 +61,8 @@ pub fn Hint.for_roof(self, roof: Roof, lesson: Lesson, clues: [Clue]) -> Hint {
   }
 
   claim if is_certain and not @pairs.is_empty() {
-    result.pairs.size == roof.pair_count() and every mat, pair in result.pairs { pair == roof.pair(mat) }
+    result.pairs.size == roof.pair_count()
+      and every mat, pair in result.pairs { pair == roof.pair(mat) }
   } else {
     identical(result, self)
   }

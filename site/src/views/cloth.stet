@@ -3,6 +3,7 @@ import ../art/medallion { Medallion }
 import ../art/sections { CharmIcon }
 import ../asking
 import ../game
+import ../looking_back
 import ../rules/horns { Horn, Kind }
 import ../rules/morning { Clue }
 import ../words
@@ -36,7 +37,7 @@ view Panel(number: Int, clue: Clue) {
 
   <button
     class="panel plain"
-    class.framed={@is_cited}
+    class.framed={@is_cited or looking_back.shows(number - 1)}
     aria-label="{words.medallion(number, clue)}{chalk_verdict(@fits_chalk)}{@mention}"
     data-tip={if not game.morning.is_over { "Lay these two horns out again" }}
     disabled={game.morning.is_over}

@@ -8,7 +8,7 @@
   outline: none;
 }
 
-.steps { display: flex; align-items: center; align-self: start; gap: 8px; margin-top: 9px; color: var(--mist); font-variant-numeric: tabular-nums }
+.counsel :global(.steps) { align-self: start; margin-top: 9px }
 .words { flex: 1 1 420px; font: 1.15rem/1.35 var(--font-heading) }
 .words p { display: inline }
 .why {
@@ -33,6 +33,6 @@ h2 { display: inline; margin-right: 0.4em; font: inherit; font-weight: 700; colo
 
 /* Room for three lines keeps the mats from jumping about as the words change. */
 @media (width < 700px) {
-  .steps { margin-top: 0 }
+  .counsel :global(.steps) { margin-top: 0 }
   .words { min-height: 3lh; font-size: 1.05rem }
 }

@@ -5,6 +5,7 @@ import ../address
 import ../asking
 import ../game
 import ../hinting
+import ../looking_back
 import ../rules/hints { describe_fact }
 import ../rules/horns { Kind }
 import ../rules/insights { Fact }
@@ -12,6 +13,7 @@ import ../rules/lessons { Lesson }
 import ../story
 import ./reply { ReplyCard }
 import ./section_picker { AskAboutSections }
+import ./steps { Steps }
 
 pub view Counsel() {
   <div class="counsel" tabindex="-1">
@@ -37,11 +39,15 @@ pub view Counsel() {
 view Remarks() {
   // These come before his words, so that they stay under the finger when the words grow longer.
   if hinting.given > 1 {
-    <div class="steps" role="group" aria-label="His hints">
-      <StepButton by={-1} label="Earlier hint"><Icon name={icons.chevron_left}/></StepButton>
-      <span>"Hint {hinting.place}"</span>
-      <StepButton by={1} label="Later hint"><Icon name={icons.chevron_right}/></StepButton>
-    </div>
+    <Steps
+      noun="hint"
+      has_earlier={hinting.can_step(-1)}
+      has_later={hinting.can_step(1)}
+      aria-label="His hints"
+      on.step={hinting.step(value)}
+    >
+      "Hint {hinting.place}"
+    </Steps>
   }
   <div class="words" role="status">
     if game.revealed is not none { <Verdict/> }
@@ -92,22 +98,12 @@ view HintButton() {
   </button>
 }
 
-// At either end this is only dimmed, so that it keeps the keyboard's focus.
-view StepButton(by: Int, label: Str, children: view()) {
-  <button
-    class="icon"
-    aria-label={label}
-    aria-disabled={not hinting.can_step(by)}
-    on.click={hinting.step(by)}
-  >
-    children()
-  </button>
-}
-
 view Verdict() {
+  live sort = if looking_back.seen?.grounds == :daylight { "lucky" } else { "sure" }
+
   <h2>
     if game.morning.is_won() {
-      "Matched in {game.stamped.size.with_noun("trial", "trials")}."
+      "Matched in {game.stamped.size.with_noun("trial", "trials")}: a {@sort} win."
     } else {
       "Not this morning."
     }

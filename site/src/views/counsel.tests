@@ -16,7 +16,7 @@ test "when every pair has been heard to agree, the sunrise is won without a ques
   wait(3s)
   expect tab.count(css(".words h2")) == 0
   wait(2s)
-  expect tab.texts(css(".words h2")) == ["Matched in 2 trials."]
+  expect tab.texts(css(".words h2")) == ["Matched in 2 trials: a sure win."]
   expect tab.count(css(".grin")) == 1 and tab.count(css(".sun.risen")) == 1
   expect tab.is_disabled("sun mouth") and tab.count(css(".cloth.finished")) == 1
 }
@@ -58,7 +58,7 @@ test "another arrangement wins too, though it was never sounded and has no twins
   swap(tab, "mouth", "moon", "drop")
   swap(tab, "middle", "sun", "moon")
   risk_sunrise(tab)
-  expect tab.texts(css(".words h2")) == ["Matched in 0 trials."]
+  expect tab.texts(css(".words h2")) == ["Matched in 0 trials: a lucky win."]
 }
 
 test "one matched pair out of two isn't enough" {
@@ -101,7 +101,7 @@ test "a morning can still be won after the tea has gone cold" {
   expect tab.texts(css(".panel .count")) == ["2 rings", "4 rings", "6 rings"]
   expect said(tab).contains("the tea will say no more")
   risk_sunrise(tab)
-  expect tab.texts(css(".words h2")) == ["Matched in 3 trials."]
+  expect tab.texts(css(".words h2")) == ["Matched in 3 trials: a sure win."]
   expect said(tab).ends_with("cold as it is.")
 }
 

@@ -58,7 +58,9 @@ view HornRow(horn: Horn) {
 view Piece(section: Section) {
   <button
     class="piece plain"
-    class.pointed={if asking.shown is none { hinting.points_at(section) } else { asking.is_about(section) }}
+    class.pointed={
+      if asking.shown is none { hinting.points_at(section) } else { asking.is_about(section) }
+    }
     class.fits={game.held?.kind == section.kind}
     aria-label={section.name()}
     aria-pressed={game.held == section}

@@ -24,7 +24,9 @@ pub view AskAboutSections() {
   >
     <Icon name={icons.ruler}/>"Ask about sections"
   </button>
-  if @is_choosing { <Picker on.choose={ask(value)} on.close={@is_choosing = false}/> }
+  if @is_choosing {
+    <Picker on.choose={ask(value)} on.close={@is_choosing = false}/>
+  }
 }
 
 view Picker(on.choose: Question, on.close) {

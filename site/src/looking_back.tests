@@ -1,0 +1,111 @@
+import test_tabs { BrowserTab, css, wait }
+import ./helpers {
+  ask_about_pair, charms_on, lay_winning_twins, make_four_trials, open_full_festival, open_muted,
+  open_twins, risk_sunrise, sound, swap, try_horns,
+}
+
+with test_tabs
+
+fn verdict(tab: BrowserTab) -> List<Text> { tab.texts(css(".words h2, .review")) }
+
+// Reads each medallion from the one on show to the last.
+fn read_on(tab: BrowserTab) -> List<Text> {
+  var pages = tab.texts(css(".page p"))
+  while tab.is_enabled("Later medallion") {
+    tab.press_in("Later medallion", "enter")
+    pages += tab.texts(css(".page p"))
+  }
+
+  pages
+}
+
+test "one medallion is enough for a sure win in the first lesson" {
+  tab = open_muted("/")
+  sound(tab, 1)
+  swap(tab, "mouth", "sun", "moon")
+  tab.click("Greet the sunrise")
+  tab.click("Blow the horns")
+  expect tab.count(css(".look-back, .framed")) == 0
+  wait(3s)
+  expect verdict(tab) == [
+    "Matched in 1 trial: a sure win.",
+    "“The cloth first held all that you needed after medallion 1. Your horns match in every muddle that fits it.”",
+  ]
+  expect read_on(tab) == ["Medallion 1: 2 rings. 8 muddles fitted before it, and 2 after."]
+}
+
+test "each medallion shows its lengths and what it ruled out, before a reload and after" {
+  tab = open_twins()
+  make_four_trials(tab)
+  lay_winning_twins(tab)
+  risk_sunrise(tab)
+  saved = tab.stored(:local, "diary")
+  if each(false, true) { tab.reload() }
+  expect verdict(tab)[0] == "Matched in 4 trials: a sure win."
+  expect verdict(tab)[1].contains("all that you needed after medallion 4.")
+  expect read_on(tab) == [
+    "Medallion 1: 5 rings. 216 muddles fitted before it, and 16 after.",
+    "Medallion 2: 1 ring. 16 muddles fitted before it, and 8 after.",
+    "Medallion 3: 5 rings. 8 muddles fitted before it, and 8 after. It only confirmed what was known.",
+    "Medallion 4: 4 rings. 8 muddles fitted before it, and 2 after.",
+  ]
+  tab.press_in("Later medallion", "enter")
+  expect tab.texts(css(".page .length, .page .total")).join(" ")
+    == "+1 +0 +0 total +1 +0 +2 +3 total +5"
+  expect tab.name_of(css(".page .measured-horn:nth-child(2)"))
+    == "leaf mouth +0, moon middle +2, leaf bell +3, total +5"
+
+  for number in ["3", "2", "1", "1"] {
+    tab.press_in("Earlier medallion", "enter")
+    expect tab.texts(css(".framed .numeral")) == [number] and tab.is_focused("Earlier medallion")
+  }
+
+  expect tab.stored(:local, "diary") == saved
+}
+
+const lucky = "“By itself, the cloth never held all that you needed. Your horns match in only some of the muddles that fit it, and happily today’s was one.”"
+
+test "a lucky win counts, even with no medallion to go through" {
+  trials = each(2, 0)
+  tab = open_twins()
+  for pair in 1..=trials { sound(tab, pair) }
+  lay_winning_twins(tab)
+  risk_sunrise(tab)
+  expect verdict(tab) == ["Matched in {trials} trials: a lucky win.", lucky]
+  expect tab.is_visible("Later medallion") == (trials > 0)
+  tab.click(css(".which"))
+  expect tab.texts(css(".wins")) == ["1 matched"]
+}
+
+test "a win that relies on no morning beginning matched is sure, and he says why" {
+  tab = open_twins()
+  try_horns(tab, "sun-sun-sun", "moon-drop-leaf")
+  try_horns(tab, "sun-moon-moon", "leaf-leaf-drop")
+  lay_winning_twins(tab)
+  for pair in 1..=2 {
+    expect ask_about_pair(tab, pair)[0].ends_with(" could be still, or make 5 rings.”")
+  }
+
+  risk_sunrise(tab)
+  expect verdict(tab) == [
+    "Matched in 2 trials: a sure win.",
+    "“By itself, the cloth never held all that you needed. Your horns would lose only in muddles that begin with every pair matched. I count those, since the cloth doesn’t rule them out. But no morning begins that way, so your win was sure.”",
+  ]
+  expect read_on(tab) == [
+    "Medallion 1: 5 rings. 216 muddles fitted before it, and 16 after.",
+    "Medallion 2: 6 rings. 16 muddles fitted before it, and 4 after.",
+  ]
+}
+
+test "looking back at another morning begins at its first medallion" {
+  tab = open_twins()
+  for _ in 0..2 {
+    if tab.is_visible("Another morning") { tab.click("Another morning") }
+    for pair in 1..=2 { sound(tab, pair) }
+    risk_sunrise(tab)
+  }
+
+  tab.click("Later medallion")
+  tab.back()
+  expect read_on(tab)[0].starts_with("Medallion 1: 5 rings.")
+}
