@@ -1,7 +1,7 @@
 import test_tabs { BrowserTab, css, wait }
 import ./helpers {
-  ask_about_pair, charms_on, lay_winning_twins, make_four_trials, open_full_festival, open_muted,
-  open_twins, risk_sunrise, sound, swap, try_horns,
+  ask_about_pair, charms_on, lay_horns, lay_winning_twins, make_four_trials, open_full_festival,
+  open_muted, open_twins, risk_sunrise, sound, swap, try_horns,
 }
 
 with test_tabs
@@ -108,4 +108,64 @@ test "looking back at another morning begins at its first medallion" {
   tab.click("Later medallion")
   tab.back()
   expect read_on(tab)[0].starts_with("Medallion 1: 5 rings.")
+}
+
+test "after a loss he shows horns that would have won, and the player's stay as they lay" {
+  set_time_limit(120s)
+  tab = open_full_festival()
+  risk_sunrise(tab)
+  saved = tab.stored(:local, "diary")
+  pages = read_on(tab)
+  counts = "8,000 1,344 256 112 48 32 6 6 4 4 2 2 2 2 2".split(' ').list()
+  expect pages.size == 14
+  for i, page in pages {
+    expect page.contains(". {counts[i]} muddles fitted before it, and {counts[i + 1]} after.")
+    expect page.ends_with("only confirmed what was known.") == [7, 9, 11, 12, 13, 14].has(i + 1)
+  }
+
+  expect verdict(tab)
+    == ["Not this morning.", "“The cloth first held all that you needed after medallion 6.”"]
+  expect tab.has_text(css(".winner p"), "would have won, and the cloth made them certain.")
+  expect charms_on(tab, 1) == "star moon peak leaf sun leaf"
+  expect tab.stored(:local, "diary") == saved
+
+  // Someone else lays out the horns that he shows.
+  var horns = List<Text>()
+  for i in 0..6 {
+    label =
+      tab.name_of(css(".winner li:nth-child({i / 2 + 1}) .measured-horn:nth-child({i % 2 + 1})"))
+    horns.push(label.split_text(", ").list()[..3].map(section => section.cut(' ').0).join("-"))
+  }
+
+  other = open_muted("/?lesson=festival&morning=1", browser: "other")
+  lay_horns(other, horns.map(horn => horn[..]))
+  risk_sunrise(other)
+  expect verdict(other)[0] == "Matched in 0 trials: a lucky win."
+    and other.count(css(".winner")) == 0
+}
+
+test "after a loss with no trials, he doesn't pretend that the cloth had the answer" {
+  tab = open_twins()
+  risk_sunrise(tab)
+  expect verdict(tab)[1] == "“By itself, the cloth never held all that you needed.”"
+  expect tab.has_text(css(".winner p"), "though nobody could have been sure of it.")
+  totals = tab.texts(css(".winner .total"))
+  expect totals.size == 4 and totals[0] == totals[1] and totals[2] == totals[3]
+}
+
+// This is in the form that the page saved before it could look back.
+const old_diary = `{"entries":[{"id":{"lesson":"twins","number":1},"moves":[{"sound":0},{"sound":1},"greet_sunrise"],"chalk":{"marks":[]}}],"won":[]}`
+
+test "a morning that was already saved can be looked back over, with a finger on a phone" {
+  set_time_limit(120s)
+  tab = open_twins()
+  tab.store(:local, "diary", old_diary, is_heard: false)
+  tab.resize(each(320, 390), 800)
+  tab.reload()
+  tab.tap("Later medallion")
+  expect read_on(tab) == ["Medallion 2: 1 ring. 16 muddles fitted before it, and 8 after."]
+  box = tab.bounding_box(css(".steps"))
+  tab.tap("Earlier medallion")
+  expect tab.is_visible("1 of 2") and tab.bounding_box(css(".steps")) == box
+  expect not tab.overflows_horizontally(css("html"))
 }

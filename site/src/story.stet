@@ -66,3 +66,9 @@ table about_win(grounds: Grounds, was_enough: Bool) -> Str {
   :daylight | true  => "It made other horns certain. Yours match in only some of the muddles that fit it, and happily today’s was one."
   :daylight | false => "Your horns match in only some of the muddles that fit it, and happily today’s was one."
 }
+
+pub table about_other_horns(grounds: Grounds) -> Str {
+  :cloth => "These horns would have won, and the cloth made them certain."
+  :promise => "These horns would have been a sure win, since no morning begins matched."
+  :daylight => "These horns would have won, though nobody could have been sure of it."
+}

@@ -28,3 +28,11 @@ test "the help says that no morning begins matched" {
   tab.click("How to play")
   expect tab.has_text(css("dialog"), "No morning begins with every pair matched.")
 }
+
+test "the help tells of asking, of sure and lucky wins, and of looking back" {
+  tab = open_twins()
+  tab.click("How to play")
+  for phrase in ["“Ask about sections”", "“Why?”", "is sure if", "it’s lucky", "Look back."] {
+    expect tab.has_text(css("dialog"), phrase)
+  }
+}

@@ -37,8 +37,16 @@ pub view Help(on.close) {
         "Press a “?” to chalk a guess. Once a medallion’s six sections are chalked, it shows whether they fit. Long and short could always be the other way round, so just choose one."
       </li>
       <li>
+        <b>"Ask him. "</b>
+        "Press “Ask” on a mat, “Ask about sections”, or “Why?” in a hint. It costs no tea. He lists what’s possible, going by the cloth and the measures but never your chalk. If he’s certain, he frames the fewest medallions that show it, and says how their rings could have been made."
+      </li>
+      <li>
         <b>"Greet the sunrise. "</b>
-        "Any arrangement that matches every pair wins, even one that you never sounded."
+        "Any arrangement that matches every pair wins, even one that you never sounded. The win is sure if your horns match in every muddle that fits the cloth and doesn’t begin matched. Otherwise it’s lucky, and counts just the same."
+      </li>
+      <li>
+        <b>"Look back. "</b>
+        "After sunrise, two arrows go through the medallions. Each shows its true lengths, and how many muddles, or ways of mixing the sections up, still fitted. He says when the cloth first held enough, and after a loss he shows horns that would have won."
       </li>
     </ol>
     <shortcuts.Sheet class="wide-only" commands={keys.commands}/>

@@ -15,6 +15,10 @@ b { color: var(--butter) }
 .trial :global(.steps) { width: 10.5rem }
 .page { display: grid; flex: 0 1 720px; grid-template-columns: 80px 1fr 300px; align-items: center; gap: 6px 16px }
 
+.winner { display: grid; gap: 8px; padding-top: 10px; border-top: 1px solid var(--border) }
+ul { display: flex; flex-wrap: wrap; justify-content: center; gap: 10px; margin: 0; padding: 0; list-style: none }
+li { flex: 0 1 320px; margin: 0; padding: 6px 10px 8px; border-radius: 6px; background: var(--floor) }
+
 .measured-pair { width: 100%; max-width: 300px }
 .measured-horn { display: grid; grid-template-columns: repeat(3, 1fr) auto; align-items: center }
 .measured-horn svg { display: block; width: 100%; height: auto; overflow: visible }

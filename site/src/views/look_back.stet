@@ -17,6 +17,7 @@ pub view LookBack() {
       if game.stamped.get(looking_back.place) is some(clue) {
         <Trial clue={clue} seen={seen} muddle={muddle}/>
       }
+      if not game.morning.is_won() { <WouldHaveWon seen={seen} muddle={muddle}/> }
     </section>
   }
 }
@@ -45,6 +46,17 @@ view Trial(clue: Clue, seen: Hindsight, muddle: Muddle) {
       </p>
       <MeasuredPair pair={clue.pair} muddle={muddle}/>
     </div>
+  </div>
+}
+
+view WouldHaveWon(seen: Hindsight, muddle: Muddle) {
+  <div class="winner">
+    <p>"“{story.about_other_horns(seen.grounds)} Yours are on the mats, as you left them.”"</p>
+    <ul aria-label="Pairs that would have won">
+      for mat, pair in seen.winner.pairs() key mat {
+        <li><MeasuredPair pair={pair} muddle={muddle}/></li>
+      }
+    </ul>
   </div>
 }
 
