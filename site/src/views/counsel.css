@@ -11,6 +11,9 @@
 .counsel :global(.steps) { align-self: start; margin-top: 9px }
 .words { flex: 1 1 420px; font: 1.15rem/1.35 var(--font-heading) }
 .words p { display: inline }
+/* This keeps a “Why?” from wrapping to the front of the next fact. */
+.fact { display: inline-block; margin-block: 2px }
+
 .why {
   display: inline-block;
   min-height: 0;
@@ -35,4 +38,9 @@ h2 { display: inline; margin-right: 0.4em; font: inherit; font-weight: 700; colo
 @media (width < 700px) {
   .counsel :global(.steps) { margin-top: 0 }
   .words { min-height: 3lh; font-size: 1.05rem }
+}
+
+/* Without their icons, two of the buttons still share a row. */
+@media (width < 360px) {
+  .answers :global(svg) { display: none }
 }

@@ -55,8 +55,8 @@ view Remarks() {
       <p>
         "“{hint.words}"
         for i, fact in hint.facts key fact.kind {
-          " {describe_fact(fact)}{if i == hint.facts.size - 1 { "”" } else { "" }} "
-          <Why fact={fact}/>
+          closing = if i == hint.facts.size - 1 { "”" } else { "" }
+          " " <span class="fact">"{describe_fact(fact)}{closing} " <Why fact={fact}/></span>
         }
       </p>
     } else {

@@ -17,6 +17,7 @@
 footer { display: flex; align-items: center; gap: 6px; margin-top: 6px; min-height: 40px }
 footer > div { margin-right: auto }
 footer button { flex: none }
+footer button:not(.primary) { border: 1px solid #b9bfe377 }
 .heard { margin: 0; font: 1.1rem/1.15 var(--font-heading) }
 .agreed .heard { color: var(--butter) }
 
