@@ -61,7 +61,8 @@ test "an answer stays through a swap and a chalk mark, and goes when it's out of
     expect reply(tab) == given and framed(tab) == ["1"]
   }
 
-  match each(Ending.all) {
+  ending = each(Ending.all)
+  match ending {
     :closed => tab.click("Close his answer")
     :trial => sound(tab, 2)
     :repeated_trial => sound(tab, 1)
@@ -74,7 +75,11 @@ test "an answer stays through a swap and a chalk mark, and goes when it's out of
     }
   }
 
-  expect tab.count(css(".reply, .pointed")) == 0 and framed(tab).is_empty()
+  expect tab.count(css(".reply, .pointed")) == 0
+  expect tab.count(css(".panel[aria-label$='part of his reason']")) == 0
+
+  // After sunrise, the frame shows which medallion is being looked back at.
+  expect framed(tab).size == if ending == :sunrise { 1 } else { 0 }
 }
 
 test "he takes no question while the monks are playing" {
