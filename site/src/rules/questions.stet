@@ -60,10 +60,21 @@ fn earliest_against(rivals: [Muddle], clues: [Clue], end: Size, most: Size) -> L
 
   if rivals.is_empty() { return [] }
   if end == 0 or most == 0 { return none }
+
+  // Giving up here is what keeps a long reason quick to find.
+  if rivals.any(rival => fits_all_before(rival, clues, end)) { return none }
   last = end - 1
   if earliest_against(rivals, clues, last, most) is some(places) { return places }
   left = possible(rivals, [clues[last]])
   (try earliest_against(left, clues, last, most - 1)) + [last]
+}
+
+fn fits_all_before(muddle: Muddle, clues: [Clue], end: Size) -> Bool {
+  for place in 0..end {
+    if muddle.rings(clues[place].pair) != clues[place].rings { return false }
+  }
+
+  true
 }
 
 // One medallion of a reason, with every way that its rings could have been made.

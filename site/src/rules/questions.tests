@@ -99,3 +99,31 @@ test "his answers, reasons and ways are those of a plain search, however the tea
     check_answer(morning, all, :pair(morning.roof.pair(rng.below(lesson.pair_count))))
   }
 }
+
+// A search for the festival's hardest question came up with this one.
+test "a reason can take ten medallions" {
+  var morning = Morning(:festival, 1)
+  for (upper, lower) in [
+    ("sun-peak-peak", "star-sun-star"),
+    ("peak-star-moon", "sun-peak-leaf"),
+    ("leaf-moon-leaf", "peak-sun-moon"),
+    ("sun-moon-sun", "moon-sun-star"),
+    ("sun-peak-star", "peak-sun-drop"),
+    ("peak-sun-leaf", "sun-peak-moon"),
+    ("sun-leaf-leaf", "peak-sun-moon"),
+    ("moon-sun-moon", "leaf-leaf-leaf"),
+    ("star-peak-moon", "drop-moon-leaf"),
+    ("sun-leaf-moon", "peak-sun-leaf"),
+    ("peak-star-leaf", "sun-peak-moon"),
+    ("sun-peak-moon", "peak-moon-leaf"),
+    ("sun-leaf-leaf", "peak-drop-moon"),
+    ("sun-drop-moon", "peak-leaf-leaf"),
+  ] {
+    sound_horns(edit morning, upper, lower)
+  }
+
+  question = Question.pair(pair_named("sun-sun-sun", "star-star-star"))
+  expect answer(:festival, morning.clues, question)
+    == :certain(6, [0, 1, 2, 3, 4, 6, 8, 11, 12, 13])
+  check_answer(morning, Lesson.festival.muddles(), question)
+}
