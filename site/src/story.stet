@@ -68,7 +68,7 @@ table about_win(grounds: Grounds, was_enough: Bool) -> Str {
 }
 
 pub table about_other_horns(grounds: Grounds) -> Str {
-  :cloth => "These horns would have won, and the cloth made them certain."
-  :promise => "These horns would have been a sure win, since no morning begins matched."
+  :cloth    => "These horns would have won, and the cloth made them certain."
+  :promise  => "These horns would have been a sure win, since no morning begins matched."
   :daylight => "These horns would have won, though nobody could have been sure of it."
 }

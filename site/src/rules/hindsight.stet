@@ -1,4 +1,5 @@
 // What can be said of a morning once it's over.
+import ./horns { Muddle }
 import ./morning { Morning }
 import ./reasoning { possible, sure_roof }
 import ./roof { Roof }
@@ -17,34 +18,81 @@ pub data Hindsight {
   grounds: Grounds,
 }
 
+spec fn could_lose_in(muddle: Muddle, roof: Roof, morning: Morning) -> Bool {
+  not roof.is_matched(muddle)
+    and every clue in morning.clues { muddle.rings(clue.pair) == clue.rings }
+}
+
 pub fn look_back(morning: Morning) -> Hindsight? {
+  claim (result is none) == not morning.is_over
+
+  // The horns that he shows would really have won, and after a win they're the player's own.
+  claim if result is some(seen) and morning.revealed() is some(today) {
+    seen.winner.pair_count() == morning.lesson.pair_count and seen.winner.is_matched(today)
+  }
+
+  claim if result is some(seen) and morning.is_won() { identical(seen.winner, morning.roof) }
+
+  // They're certain just if no muddle that fits the cloth would make them lose.
+  claim if result is some(seen) {
+    (seen.grounds == :cloth) == every muddle in morning.lesson.muddles() {
+      not could_lose_in(muddle, seen.winner, morning)
+    }
+  }
+
+  // And lucky just if one that doesn't begin matched would.
+  claim if result is some(seen) {
+    (seen.grounds == :daylight) == any muddle in morning.lesson.muddles() {
+      could_lose_in(muddle, seen.winner, morning)
+        and not Roof(morning.lesson.pair_count).is_matched(muddle)
+    }
+  }
+
   measured = try morning.revealed()
   start = Roof(morning.lesson.pair_count)
   var left = morning.lesson.muddles(), enough_after: Int? = none
   var counts: List<Int> = [left.size]
   for place, clue in morning.clues {
+    invariant every muddle: Muddle {
+      left.has(muddle)
+        == (morning.lesson.muddles().has(muddle) and every earlier in morning.clues[..place] {
+          muddle.rings(earlier.pair) == earlier.rings
+        })
+    }
+
     left = possible(left, [clue])
     counts.push(left.size)
     if enough_after is none and sure_roof(start, left) is not none { enough_after = place + 1 }
   }
 
-  promised = left.filter(muddle => not start.is_matched(muddle))
-  winner = if morning.is_won() {
-    morning.roof
-  } else {
-    sure_roof(start, left)
-      else sure_roof(start, promised)
-      else sure_roof(start, [measured])
-      else panic("every muddle can be put right")
+  winner = if morning.is_won() { morning.roof } else { surest_winner(start, left, measured) }
+  Hindsight { counts, enough_after, winner, grounds: grounds_for(winner, start, left) }
+}
+
+fn promised(start: Roof, left: [Muddle]) -> List<Muddle> {
+  claim every muddle: Muddle {
+    result.has(muddle) == (left.has(muddle) and not start.is_matched(muddle))
   }
 
-  grounds: Grounds = if left.all(muddle => winner.is_matched(muddle)) {
-    :cloth
-  } else if promised.all(muddle => winner.is_matched(muddle)) {
-    :promise
-  } else {
-    :daylight
+  left.filter(muddle => not start.is_matched(muddle))
+}
+
+fn surest_winner(start: Roof, left: [Muddle], today: Muddle) -> Roof {
+  claim result.pair_count() == start.pair_count()
+  claim if left.has(today) and not start.is_matched(today) { result.is_matched(today) }
+
+  sure_roof(start, left)
+    else sure_roof(start, promised(start, left))
+    else sure_roof(start, [today])
+    else panic("every muddle can be put right")
+}
+
+fn grounds_for(winner: Roof, start: Roof, left: [Muddle]) -> Grounds {
+  claim (result == :cloth) == every muddle in left { winner.is_matched(muddle) }
+  claim (result == :daylight) == any muddle in left {
+    not winner.is_matched(muddle) and not start.is_matched(muddle)
   }
 
-  Hindsight { counts, enough_after, winner, grounds }
+  if left.all(muddle => winner.is_matched(muddle)) { return :cloth }
+  if promised(start, left).all(muddle => winner.is_matched(muddle)) { :promise } else { :daylight }
 }

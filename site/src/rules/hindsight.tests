@@ -1,6 +1,6 @@
 import random
 import ./by_hand { can_be_sure, fitting, sound_at_random, sound_horns }
-import ./horns { Charm, Muddle }
+import ./horns { Charm }
 import ./lessons { Lesson }
 
 test "there's no looking back before sunrise" { expect look_back(Morning(:twins, 1)) is none }

@@ -24,6 +24,8 @@ pub type Morning {
   claim @roof.pair_count() == @lesson.pair_count
   // The teacher reasons from this list, so what he finds of all that fit the clues is true today.
   claim @lesson.muddles().has(@muddle)
+  // A sure win relies on this.
+  claim not Roof(@lesson.pair_count).is_matched(@muddle)
 
 pub fn Morning.new(lesson: Lesson, seed: Int) -> Morning {
   claim result.lesson == lesson and result.muddle == lesson.deal(seed)

@@ -2,7 +2,6 @@ import random
 import ./by_hand {
   Way, either_way_round, fitting, gap, pair_named, sound_at_random, sound_horns, ways_of,
 }
-import ./morning { Morning }
 
 test "before any trial, the measures settle two bells but not the pair" {
   expect answer(:first, [], :sections(:bell, :sun, :moon)) == :certain(3, [])
