@@ -156,6 +156,7 @@ fn fewest_against(rivals: [Muddle], clues: [Clue]) -> List<Int> {
   }
 
   for most in 0..=clues.size {
+    // Every smaller size has failed, so the first set that's found is a smallest one.
     invariant every other: List<Int> {
       if rule_out_all(other, rivals, clues, clues.size) { other.size >= most }
     }
