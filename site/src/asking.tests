@@ -203,3 +203,16 @@ fn expect_reply_in_sight(tab: BrowserTab) {
   expect 0.0 <= scene.y + scene.height <= card.y and card.y + card.height <= 800.0
   expect not tab.overflows_horizontally(css("html"))
 }
+
+test "an answer that's too long for the screen is shown from its beginning" {
+  set_time_limit(120s)
+  tab = open_twins()
+  make_four_trials(tab)
+  lay_winning_twins(tab)
+  tab.resize(320, 360)
+  tab.tap("Ask about pair 2")
+  words = tab.bounding_box(css(".reply > p"))
+  expect tab.bounding_box(css(".reply")).height > 360.0
+  expect 0.0 <= words.y and words.y + words.height <= 360.0
+  expect not tab.overflows_horizontally(css("html"))
+}

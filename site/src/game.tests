@@ -1,7 +1,7 @@
 // Two players make the same moves in mornings that have different muddles but give the same clues.
 // Until sunrise, nothing but the morning's number may tell their pages apart.
 import test_tabs { BrowserTab, css, wait }
-import ./helpers { match_twins, open_muted, swap }
+import ./helpers { ask_about, ask_about_pair, match_twins, open_muted, swap }
 import ./rules/horns { Kind }
 import ./rules/lessons { Lesson }
 import ./rules/roof { Roof }
@@ -63,6 +63,11 @@ fn Players.hear_every_hint(self) {
   while @tabs[0].is_visible("Tell me more") { @both(tab => tab.click("Tell me more")) }
 }
 
+fn Players.ask(self, kind: Kind) {
+  @both(tab => { _ = ask_about(tab, kind.name, "sun", "moon") })
+  @both(tab => { _ = ask_about_pair(tab, 1) })
+}
+
 // Guesses that the sun horn is the longer, which is true in just one of two opposite mornings.
 fn Players.chalk_first_pair(self) {
   for charm in ["sun", "moon"] {
@@ -119,6 +124,7 @@ test "nothing that's said or labeled tells which horn is longer" {
     for pair in 1..=lesson.pair_count { players.sound(pair) }
     players.hear_every_hint()
     players.both(tab => swap(tab, kind.name, "sun", "moon"))
+    players.ask(kind)
   }
 }
 
@@ -130,6 +136,9 @@ test "nothing that's drawn tells which horn is longer" {
   players.hear_every_hint()
   players.both(tab => tab.press_in("sun bell", "enter"))
   players.expect_same_drawing("main")
+
+  players.ask(:bell)
+  for part in [".reply", ".cloth"] { players.expect_same_drawing(part) }
 
   players.both(tab => tab.click("Sound pair 2"))
   wait(1s)
@@ -146,6 +155,7 @@ test "horns that would win look just like horns that would lose, until they're b
   players.both(tab => match_twins(tab))
   players.hear_every_hint()
   players.expect_same_drawing("main")
+  players.ask(:mouth)
   players.both(tab => tab.reload())
   players.both(tab => tab.click("Greet the sunrise"))
 
