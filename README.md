@@ -56,16 +56,21 @@ These are **proved,** of the code in site/src/rules. A proof covers the calls th
 - The sunrise call gives each pair’s true rings in turn, and stops at the first that disagrees. It ends in still tea just when the morning is won.
 - The teacher rules out just the muddles that contradict a clue. A fact that he picks as certain holds in all the rest, and so in the real morning. Putting it into words, and that he finds one whenever he could, are only tested.
 - Once the tea is cold, his last hint has horns for every mat, and they stand a chance: they win in some muddle that fits the cloth and doesn’t begin matched. It needn’t be the likeliest.
+- When he’s asked, he lists just the answers that some muddle fitting the cloth would give, smallest first. If there’s only one, he gives a reason. The real answer is always among his.
+- A reason’s medallions, with the measures, make its answer certain. No fewer would, and no set of as many comes earlier.
+- If every mat’s pair is certain to agree, a hint that points at horns points at those. Otherwise it doesn’t depend on how the horns lie.
+- There’s no looking back before sunrise. A win is lucky just when its horns would lose in some muddle that fits the cloth and doesn’t begin matched. The horns that he shows after a loss would have won, and he calls them certain just when they match in every muddle that fits.
 - The diary takes a move just when it follows the moves that the tab has seen, and then gives it back after them. Chalking changes none of that morning’s moves.
 - Of the records found in a saved diary, each morning gets the whole of its first playable one, or else begins again. No record costs a win, and leaving one out always marks the diary as damaged. Finding the records and the wins in the text, and judging which records are playable, are only tested.
 
 When he says that you know enough, his arrangement is **checked on every call** against all the muddles that are left.
 
-The **compiler** keeps a view from dealing or listing muddles, from playing on a copy of the morning, and from asking a morning any question but those that package.stet lists. That guards against a slip, and no more. game.stet may replay any moves, and since a morning’s number is its seed, anyone who rewrote the deal could work the lengths out. The compiler also keeps the functions that give a hint, or step to one, from saving anything, so they can’t make a move.
+The **compiler** keeps a view from dealing or listing muddles, from playing on a copy of the morning, and from asking a morning any question but those that package.stet lists. That guards against a slip, and no more. game.stet may replay any moves, and since a morning’s number is its seed, anyone who rewrote the deal could work the lengths out. The compiler also keeps the functions that give a hint or step to one, that ask a question or close its answer, and that step through the medallions, from saving anything. So they can’t change the horns, the cloth, the chalk, the tea or the wins. An answer and its reason come from pure functions that are given only the lesson, the cloth and the question, so mornings that share those get the same ones.
 
 These are **only tested:**
 - Each morning can be reasoned out before the tea cools. One test plays all 9,952 muddles as real mornings: it takes the plainest hint, lays its horns out, sounds them, and wins at sunrise. That’s where the table’s last column comes from. Someone who spends trials badly can still run out, and he then says that he’s guessing.
 - What the teacher says. Random mornings of each lesson are played until the tea is cold, and after each trial his words are read back and compared with a plain search of the muddles. That covers the ways that the rings could have been made, what’s certain, and whether you know enough.
+- The ways that he gives for a reason’s medallions, the counts of muddles in looking back, when the cloth first held enough, and that he finds certain horns after a loss whenever there are any. These are compared with plain searches, on random mornings of each lesson.
 - Stepping back and forward gives the same words, reaches only the hints that he has given, and leaves the horns, the cloth and the tea alone.
 - The page gives nothing away before sunrise. Two tabs make the same moves in muddles that give the same clues: either long and short are reversed, or the same horns would win in one and lose in the other. Their words and labels are compared after each step, and the reversal is tried in each lesson. Their drawings are compared at a few moments of “Two pairs”, by a list of attributes.
 - The lists have every muddle, and a seed goes on dealing the same one.
@@ -74,13 +79,15 @@ These are **only tested:**
 - All that’s drawn and said. Page tests read back the rings in the bowl and the medallions, the charms, the totals and the smile. Colors and focus rings were checked only by eye.
 - The horns’ two notes are 0.9 Hz apart for each ring, and in unison when the tea is still. test/listen.py records the built page in Chromium, and measures the pitches. Nothing checks their tone.
 
+His speed was **measured by hand.** The hardest question that a search of full festival cloths could find took 0.26 s in Chromium, on a machine that’s faster than most phones.
+
 ## The code
 | In site/src | What it has |
 |-|-|
-| rules/ | Horns, lessons, a morning’s play, reasoning, hints and the diary, with no vars or views |
-| game.stet, hinting.stet | The page’s state |
+| rules/ | Horns, lessons, a morning’s play, reasoning, hints, questions, hindsight and the diary, with no vars or views |
+| game.stet, hinting.stet, asking.stet, looking_back.stet | The page’s state |
 | story.stet | What’s said on the roof |
-| views/ | The cloth, the scene, the mats and the dialogs |
+| views/ | The cloth, the scene, the mats, his answers, looking back and the dialogs |
 | art/ | The drawings |
 
-It uses Stet’s look, icons, dialog, tooltips and shortcuts, and the dragging from extra/sortable. It leaves that package’s lists, which insert a row and shift the others, because sections swap between fixed places. It leaves extra/data_table, because the cloth is a picture in the order of the trials, with nothing to sort or filter, and toasts, because the teacher’s line carries the news, and the warning of damage has to go at the next move, where a toast goes by the clock.
+It uses Stet’s look, icons, dialog, tooltips and shortcuts, and the dragging from extra/sortable. It leaves that package’s lists, which insert a row and shift the others, because sections swap between fixed places. It leaves extra/data_table, because the cloth is a picture in the order of the trials, with nothing to sort or filter, as are the measured horns, and toasts, because the teacher’s line carries the news, and the warning of damage has to go at the next move, where a toast goes by the clock. His answer isn’t a dialog, since that would cover the framed medallions and stop the player from swapping.
