@@ -39,7 +39,7 @@ async function playNextTrial() {
     (await find(`[aria-label="${section}"]`)).click();
   }
 
-  (await find(".mat footer button")).click();
+  (await find(".mat footer button.primary")).click();
   const medallion = await find(`.cloth > :nth-child(${trials.length + 1}) .count`);
   const sound = await recording.startRendering();
   trials.push({ tea: medallion.textContent, pitches: pitchesIn(sound.getChannelData(0)) });
