@@ -8,6 +8,9 @@ A puzzle on a monastery’s roof, in HTML and SVG. You polished the long horns a
 
 It’s written in Stet, whose pages are experimental. It has been tried only in Chromium.
 
+## A question for the owner
+Should a row of “Your mornings” give the true number of matching pairs before sunrise? It doesn’t, unless the cloth already settles that number. Otherwise a player could swap, open the chooser and read off whether the horns match, without spending any tea, and a morning must tell nothing before sunrise but the rings of its trials. Such a row says how many are *known* to match.
+
 ## How to play
 - **Sound a pair.** The tea shows one ring for each finger’s width between the two lengths, and the trial is stamped into the sky. Each new trial cools the tea. Thinking doesn’t.
 - **Swap two sections** of one kind, by picking both or by dragging. The smith’s measures say which lengths there are, but not which section has which. Press a medallion to lay its horns out again.
@@ -16,6 +19,7 @@ It’s written in Stet, whose pages are experimental. It has been tried only in 
 - **Ask him** about two sections of one kind, or about the pair on a mat, or press “Why?” beside a fact that he calls certain. That’s free too, over warm tea or cold.
 - **Greet the sunrise** when you’re ready, even if the tea is cold. That ends the morning, and shows the true lengths.
 - **Look back** through the medallions, whether you won or lost.
+- **Go back** to any morning that’s kept, from “Your mornings” in the chooser.
 
 | Lesson | Horns | Ways to be muddled | Trials of tea | The most that the teacher’s advice needs |
 |-|-:|-:|-:|-:|
@@ -41,6 +45,13 @@ A win is **sure** if its horns match in every muddle that fits the cloth and doe
 He says after which medallion the cloth first held enough, by the rule of his last hint, or that it never did. So a win can be sure though the cloth never held enough, and he then says why. After a loss he shows horns that would have won, apart from yours, which stay as they lay. He takes horns that the cloth made certain, or failing that horns that would have been a sure win, or else any that match.
 
 Asking and looking back never change the horns, the cloth, the chalk, the tea or the wins.
+
+## Your mornings
+The chooser opens with only the current lesson standing out. Below the lessons it has one row for each morning that’s kept, with the one played last at the top. A move or a chalk mark counts as playing, and opening a morning doesn’t. The open morning’s row is marked “Open now”. Pressing a row opens that morning as it was left. Neither that nor reading the list changes any morning’s horns, cloth, chalk or tea, or any win.
+
+A row gives the lesson, the number, whether the morning is won, lost or unfinished, its trials, and how many of its pairs match as the horns were left. If a forgotten morning was begun again, the row is about the new attempt, even if the old one was won.
+
+After sunrise the count is the true one, and includes pairs that the monks never reached. Before it, the count goes by the cloth and the smith’s measures, as the teacher does. If it’s the same in every muddle that fits, the row says “1 of 3 pairs match”. Otherwise it gives the fewest, as “1 of 3 pairs known to match”. While the monks are playing, the open morning’s row waits for them, as the cloth and the verdict do.
 
 ## The rules that it keeps
 These are **proved,** of the code in site/src/rules. A proof covers the calls that return, so that nothing panics or hangs is only tested. So is the page’s part: turning a press into the right move, and showing the answer.
