@@ -13,7 +13,11 @@
   cursor: pointer;
 }
 
-.lesson:hover { background: #31367a }
+/* On a touch screen, whatever opens under the last tap would stay lit. */
+@media (hover: hover) {
+  .lesson:hover { background: #31367a }
+}
+
 .lesson[aria-current="true"] { border-color: var(--saffron) }
 .lesson strong { font: 600 1.15rem var(--font-heading); color: var(--butter) }
 .lesson small { grid-column: 1 / -1; color: var(--mist) }

@@ -70,8 +70,15 @@ pub view Mornings(on.close) {
 
 view LessonCard(lesson: Lesson, on.choose) {
   live wins = game.diary.wins(lesson)
+  live is_current = lesson == game.id.lesson
 
-  <button class="lesson plain" aria-current={lesson == game.id.lesson} on.click={on.choose()}>
+  // The focus ring is gold too, so on any other lesson it would look like a second choice.
+  <button
+    class="lesson plain"
+    aria-current={@is_current}
+    autofocus={@is_current}
+    on.click={on.choose()}
+  >
     <strong>{lesson.title}</strong>
     if @wins > 0 { <span class="wins">"{@wins} matched"</span> }
     <small>"{summary(lesson)} Tea for {lesson.trials} trials."</small>

@@ -1,5 +1,5 @@
 import test_tabs { css, role }
-import ../helpers { open_twins }
+import ../helpers { open_muted, open_twins }
 
 with test_tabs
 
@@ -42,4 +42,12 @@ test "whatever is typed either opens that morning, or is told what a number has 
   tab.press("enter")
   expect tab.address() == "/?lesson=twins&morning={opened else 1}"
   expect tab.texts(role(:alert)).has(refusal) == (opened is none)
+}
+
+test "only the current lesson stands out when the chooser opens, by pointer or by keyboard" {
+  lesson = each(Lesson.all)
+  tab = open_muted("/?lesson={lesson.name}&morning=5")
+  if each(false, true) { tab.click(css(".which")) } else { tab.press_in(css(".which"), "enter") }
+  expect tab.texts(css(".lesson[aria-current=true] strong")) == [lesson.title]
+  expect tab.is_focused(css(".lesson[aria-current=true]"))
 }
