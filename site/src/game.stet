@@ -9,6 +9,7 @@ import ./rules/diary { Diary, MorningId, Move, replay }
 import ./rules/horns { Muddle, Pair, Section }
 import ./rules/morning { Clue, Morning, rings_heard }
 import ./rules/salvage { read_diary }
+import ./rules/standing { Standing, standing_of }
 
 const drawing_time = 700ms
 const blowing_time = 1500ms
@@ -47,6 +48,16 @@ pub live last_blown: Clue? =
 pub live warmth = @morning.lesson.trials - @stamped.size
 pub live can_sound = @stance == :resting and @warmth > 0 and not @morning.is_over
 pub live all_agree = @morning.roof.pairs().all(pair => rings_heard(@stamped, pair) == 0)
+
+pub fn standing(kept: MorningId) -> Standing {
+  // The open morning's row mustn't tell what the monks are still playing.
+  if kept == @id {
+    return standing_of(kept.lesson, @morning.roof, @stamped, @revealed)
+  }
+
+  left = replay(Morning(kept.lesson, kept.number), @diary.entry(kept).moves)
+  standing_of(kept.lesson, left.roof, left.clues, left.revealed())
+}
 
 // Once the address names the morning, playing another in a second tab can't take this one away.
 task open_morning {

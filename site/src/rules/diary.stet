@@ -140,6 +140,9 @@ pub fn Diary.latest(self) -> MorningId {
   @entries.last()?.id else MorningId { lesson: :first, number: 1 }
 }
 
+// The mornings that are kept, from the one that was played last to the oldest.
+pub fn Diary.played(self) -> List<MorningId> { @entries.map(entry => entry.id).reversed() }
+
 // The lesson's first morning that hasn't been played.
 pub fn Diary.fresh(self, lesson: Lesson) -> MorningId {
   var id = MorningId { lesson, number: 1 }

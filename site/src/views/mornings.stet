@@ -1,10 +1,11 @@
-// The dialog for choosing a lesson, or a morning by its number.
+// The dialog for choosing a lesson, a morning by its number, or one that has been played.
 import router
 import widgets/dialog
 import ../address
 import ../game
 import ../rules/diary { MorningId, MorningNumber }
 import ../rules/lessons { Lesson }
+import ./played { Played }
 
 table summary(lesson: Lesson) -> Str {
   :first     => "Two horns, to learn how the tea speaks."
@@ -65,6 +66,7 @@ pub view Mornings(on.close) {
     <p class="muted">
       "A number deals the same muddle to everyone. To share this one, send the page’s address."
     </p>
+    <Played on.choose={go_to(value)}/>
   </dialog.Dialog>
 }
 

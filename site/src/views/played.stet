@@ -1,0 +1,47 @@
+// The chooser's list of the mornings that are kept.
+import ../game
+import ../rules/diary { MorningId }
+import ../rules/standing { Standing }
+
+pub view Played(on.choose: MorningId) {
+  live ids = game.diary.played()
+
+  <h3 id="your-mornings">"Your mornings"</h3>
+  if @ids.is_empty() {
+    <p class="muted">"No morning has been played yet."</p>
+  } else {
+    <ol class="played" aria-labelledby="your-mornings">
+      for id in @ids key "{id.lesson.name} {id.number}" {
+        <li><Row id={id} on.choose={on.choose(id)}/></li>
+      }
+    </ol>
+  }
+}
+
+view Row(id: MorningId, on.choose) {
+  live standing = game.standing(id)
+  live is_open = id == game.id
+
+  <button class="plain" aria-current={@is_open} on.click={on.choose()}>
+    <strong>"{id.lesson.title}, morning {id.number}"</strong>
+    if @is_open { " " <span class="open">"Open now"</span> }
+    " "
+    <small>
+      <b class="outcome {@standing.outcome.name}">{@standing.outcome.name}</b>
+      ", {@standing.trials.with_noun("trial", "trials")}, {matches(@standing, id.lesson.pair_count)}"
+    </small>
+  </button>
+}
+
+fn matches(standing: Standing, pair_count: Int) -> Text {
+  if pair_count > 1 {
+    verb = if standing.is_settled { "match" } else { "known to match" }
+    "{standing.matching} of {pair_count} pairs {verb}"
+  } else if not standing.is_settled {
+    "its pair isn’t known to match"
+  } else if standing.matching == 1 {
+    "its pair matches"
+  } else {
+    "its pair doesn’t match"
+  }
+}

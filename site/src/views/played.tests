@@ -1,0 +1,162 @@
+import test_tabs { BrowserTab, css, role, wait }
+import ../helpers { charms_on, lay_winning_twins, open_muted, risk_sunrise, sound, swap }
+
+with test_tabs
+
+const nothing_played = "No morning has been played yet."
+const first_row = "First lesson, morning 1 won, 1 trial, its pair matches"
+const twins_row = "Two pairs, morning 1 unfinished, 2 trials, 0 of 2 pairs match"
+const festival_row = "The festival, morning 1 unfinished, 3 trials, 1 of 3 pairs match"
+
+// The row, as it reads while its morning is open.
+fn marked(row: Str) -> Text { row.replace("morning 1 ", "morning 1 Open now ") }
+
+fn rows(tab: BrowserTab) -> List<Text> {
+  tab.click(css(".which"))
+  found = tab.texts(css(".played button"))
+  expect tab.is_visible(nothing_played) == found.is_empty()
+  expect tab.texts(css(".played [aria-current=true]"))
+    == found.filter(row => row.contains("Open now"))
+  tab.click("Close")
+  found
+}
+
+fn press_row(tab: BrowserTab, place: Int) {
+  tab.click(css(".which"))
+  tab.click(css(".played li:nth-child({place}) button"))
+  expect tab.count(css("dialog")) == 0
+}
+
+fn win_first_lesson() -> BrowserTab {
+  tab = open_muted("/?lesson=first&morning=1")
+  sound(tab, 1)
+  swap(tab, "mouth", "sun", "moon")
+  risk_sunrise(tab)
+  tab
+}
+
+fn play_three_mornings() -> BrowserTab {
+  tab = win_first_lesson()
+  tab.visit("/?lesson=twins&morning=1")
+  for pair in 1..=2 { sound(tab, pair) }
+  tab.visit("/?lesson=festival&morning=1")
+  for pair in [1, 2, 3, 3] { sound(tab, pair) }
+  tab
+}
+
+fn saved_diary(tab: BrowserTab) -> Text {
+  tab.stored(:local, "diary") else panic("nothing is saved")
+}
+
+test "a morning that was only opened has no row" {
+  tab = open_muted("/?lesson=twins&morning=5")
+  expect rows(tab).is_empty()
+}
+
+test "a won morning has its row, which is marked" {
+  expect rows(win_first_lesson()) == [marked(first_row)]
+}
+
+test "the morning that was played last is at the top, and a repeated trial isn't counted" {
+  expect rows(play_three_mornings()) == [marked(festival_row), twins_row, first_row]
+}
+
+test "a row opens its morning as it was left, and moves up only once that's played" {
+  set_time_limit(120s)
+  tab = play_three_mornings()
+  press_row(tab, 2)
+  expect tab.address() == "/?lesson=twins&morning=1"
+  expect tab.texts(css(".panel .count, .warmth")) == ["5 rings", "1 ring", "Warm for 6 trials"]
+  expect rows(tab) == [festival_row, marked(twins_row), first_row]
+  tab.click("Chalk for the sun mouth: none")
+  expect rows(tab) == [marked(twins_row), festival_row, first_row]
+
+  lay_winning_twins(tab)
+  for pair in 1..=2 { sound(tab, pair) }
+  expect rows(tab)[0] == "Two pairs, morning 1 Open now unfinished, 4 trials, 2 of 2 pairs match"
+  tab.click("Greet the sunrise")
+  wait(10s)
+  won = "Two pairs, morning 1 Open now won, 4 trials, 2 of 2 pairs match"
+  expect rows(tab) == [won, festival_row, first_row]
+  tab.reload()
+  expect rows(tab) == [won, festival_row, first_row]
+}
+
+test "a lost morning counts a pair that the monks never reached, and opens at its verdict" {
+  tab = open_muted("/?lesson=festival&morning=1")
+  risk_sunrise(tab)
+  lost = "The festival, morning 1 lost, 0 trials, 1 of 3 pairs match"
+  expect rows(tab) == [marked(lost)]
+  look_back = tab.texts(css(".look-back"))
+  tab.click(css(".which"))
+  tab.click(css(".lesson:nth-child(1)"))
+  expect rows(tab) == [lost]
+  press_row(tab, 1)
+  expect tab.texts(css(".words h2")) == ["Not this morning."]
+  expect look_back.size == 1 and tab.texts(css(".look-back")) == look_back
+}
+
+test "a morning whose record is damaged has no row, and if it's begun again the row is new" {
+  tab = play_three_mornings()
+  damaged = saved_diary(tab).replace(`[{"sound":0},{"sound":1}]`, `[{"sound":0},{"juggle":1}]`)
+  tab.store(:local, "diary", damaged, is_heard: false)
+  tab.reload()
+  expect rows(tab) == [marked(festival_row), first_row]
+
+  tab.visit("/?lesson=twins&morning=1")
+  sound(tab, 1)
+  again = "Two pairs, morning 1 Open now unfinished, 1 trial, 0 of 2 pairs match"
+  expect rows(tab) == [again, festival_row, first_row]
+}
+
+test "reading the list and opening each morning from it changes nothing" {
+  tab = play_three_mornings()
+  swap(tab, "bell", "sun", "leaf")
+  tab.click("Chalk for the sun mouth: none")
+  (before, screen) = (saved_diary(tab), tab.texts(css(".cloth, .mat, .warmth")))
+  for (place, lesson) in [(3, "first"), (2, "twins"), (2, "twins"), (1, "festival")] {
+    press_row(tab, place)
+    expect tab.address() == "/?lesson={lesson}&morning=1"
+    expect saved_diary(tab) == before
+  }
+
+  expect tab.texts(css(".cloth, .mat, .warmth")) == screen
+  expect charms_on(tab, 1) == "sun sun leaf moon moon moon"
+}
+
+test "a row waits for the monks, as the cloth and the verdict do" {
+  tab = open_muted("/?lesson=first&morning=1")
+  tab.click("Sound pair 1")
+  begins = "First lesson, morning 1 Open now"
+  expect rows(tab) == ["{begins} unfinished, 0 trials, its pair isn’t known to match"]
+  wait(3s)
+  expect rows(tab) == ["{begins} unfinished, 1 trial, its pair doesn’t match"]
+
+  for step in ["Greet the sunrise", "Blow the horns"] { tab.click(step) }
+  tab.click(css(".which"))
+  expect tab.texts(css(".played .outcome")) == ["unfinished"]
+  wait(3s)
+  expect tab.texts(css(".played button")) == ["{begins} lost, 1 trial, its pair doesn’t match"]
+}
+
+test "an open list follows play in another tab" {
+  tab = win_first_lesson()
+  other = open_muted("/?lesson=twins&morning=1")
+  tab.click(css(".which"))
+  for pair in 1..=2 { sound(other, pair) }
+  expect tab.texts(css(".played button")) == [twins_row, marked(first_row)]
+}
+
+test "the keyboard reaches the rows after Close, and a screen reader gets a named list of them" {
+  tab = play_three_mornings()
+  tab.press_in(css(".which"), "enter")
+  expect tab.count(role(:list, "Your mornings")) == 1
+  tab.focus("Close")
+  for row in [marked(festival_row), twins_row] {
+    tab.press("tab")
+    expect tab.is_focused(role(:button, row))
+  }
+
+  tab.press("enter")
+  expect tab.address() == "/?lesson=twins&morning=1" and tab.is_focused(css(".which"))
+}
