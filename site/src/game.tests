@@ -41,6 +41,7 @@ fn Players.expect_same_words(self) {
   renumbered = @tabs[1].screen()
     .replace("morning {@other_number}", "morning 1")
     .replace("morning={@other_number}", "morning=1")
+    .replace("Morning number: \"{@other_number}\"", "Morning number: \"1\"")
   expect @tabs[0].screen() == renumbered
 }
 
@@ -66,6 +67,12 @@ fn Players.hear_every_hint(self) {
 fn Players.ask(self, kind: Kind) {
   @both(tab => { _ = ask_about(tab, kind.name, "sun", "moon") })
   @both(tab => { _ = ask_about_pair(tab, 1) })
+}
+
+fn Players.read_list(self) {
+  @both(tab => tab.click(css(".which")))
+  expect @tabs[0].count(css(".played button")) == 1
+  @both(tab => tab.click("Close"))
 }
 
 // Guesses that the sun horn is the longer, which is true in just one of two opposite mornings.
@@ -156,6 +163,7 @@ test "horns that would win look just like horns that would lose, until they're b
   players.hear_every_hint()
   players.expect_same_drawing("main")
   players.ask(:mouth)
+  players.read_list()
   players.both(tab => tab.reload())
   players.both(tab => tab.click("Greet the sunrise"))
 
@@ -163,4 +171,16 @@ test "horns that would win look just like horns that would lose, until they're b
   wait(10s)
   expect players.tabs.flat_map(tab => tab.texts(css(".words h2")))
     == ["Matched in 1 trial: a lucky win.", "Not this morning."]
+}
+
+test "nor does the list tell them apart, once they've been left for another morning" {
+  set_time_limit(120s)
+  players = open_both(:twins, 17)
+  players.sound(1)
+  players.both(tab => match_twins(tab))
+  for tab in players.tabs {
+    tab.visit("/?lesson=first&morning=1")
+    tab.click(css(".which"))
+    expect tab.texts(css(".played small")) == ["unfinished, 1 trial, 0 of 2 pairs known to match"]
+  }
 }
