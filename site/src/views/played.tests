@@ -1,5 +1,7 @@
+import json
 import test_tabs { BrowserTab, css, role, wait }
 import ../helpers { charms_on, lay_winning_twins, open_muted, risk_sunrise, sound, swap }
+import ../rules/diary { Diary, Entry, MorningId }
 
 with test_tabs
 
@@ -159,4 +161,59 @@ test "the keyboard reaches the rows after Close, and a screen reader gets a name
 
   tab.press("enter")
   expect tab.address() == "/?lesson=twins&morning=1" and tab.is_focused(css(".which"))
+}
+
+test "a hundred mornings push out the first, but not its win, and begun again it has a new row" {
+  set_time_limit(300s)
+  tab = win_first_lesson()
+  tab.visit("/?lesson=festival&morning=1")
+  for number in 1..=100 {
+    risk_sunrise(tab)
+    if number < 100 { tab.click("Another morning") }
+  }
+
+  listed = rows(tab)
+  expect listed.size == 100
+  for place, row in listed {
+    mark = if place == 0 { " Open now" } else { "" }
+    expect row.starts_with("The festival, morning {100 - place}{mark} lost, 0 trials, ")
+  }
+
+  tab.click(css(".which"))
+  expect tab.texts(css(".lesson:nth-child(1) .wins")) == ["1 matched"]
+
+  tab.visit("/?lesson=first&morning=1")
+  sound(tab, 1)
+  again = rows(tab)
+  expect again[0] == "First lesson, morning 1 Open now unfinished, 1 trial, its pair doesn’t match"
+  expect again.size == 100 and again[2..] == listed[1..99]
+}
+
+test "a hundred rows fit a phone, with the lessons in sight, and a finger can reach the last" {
+  set_time_limit(120s)
+  entries = List.filled_by(100, place => Entry {
+    id: MorningId {
+      lesson: :festival,
+      number: if place == 50 { Int.max_value() } else { place + 1 },
+    },
+    moves: [:greet_sunrise],
+  })
+
+  tab = open_muted("/?lesson=festival&morning=100")
+  tab.store(:local, "diary", json.encode(Diary { entries }))
+  tab.resize(390, 800)
+  tab.tap(css(".which"))
+  expect tab.count(css(".played button")) == 100
+  expect tab.bounding_boxes(css(".lesson"))
+    .all(card => card.y >= 0.0 and card.y + card.height <= 800.0)
+  expect not tab.overflows_horizontally(css("html, dialog, .played button"))
+
+  last = css(".played li:last-child button")
+  tab.scroll_by(css(".lessons"), 0.0, 10000.0)
+  row = tab.bounding_box(last)
+  expect row.y >= 0.0 and row.y + row.height <= 800.0
+  expect row.x >= 0.0 and row.x + row.width <= 390.0
+  tab.tap(last)
+  expect tab.address() == "/?lesson=festival&morning=1"
+  expect tab.texts(css(".words h2")) == ["Not this morning."]
 }
