@@ -6,11 +6,13 @@ limits site
 
   // A morning's number is its seed, so any code that could deal could look at the true lengths.
   only site/src/rules/morning may use site/src/rules/lessons.Lesson.deal
+  only site/src/rules/morning may use site/src/rules/lessons.Deck.deal
   only site/src/rules/ may use site/src/rules/lessons.Lesson.muddles
+  only site/src/rules/ may use site/src/rules/lessons.Deck.muddles
   // So could code that played on a copy of the morning, without paying in tea.
   only site/src/game may use site/src/rules/diary.replay
   nobody may use site/src/rules/diary.moves_keep_the_secret
   // Add a new question here only once `answers_keep_the_secret` covers it.
-  only site/src/rules/diary may use site/src/rules/morning.stet except site/src/rules/morning.rings_heard, site/src/rules/morning.Morning.new, site/src/rules/morning.Morning.trials_left, site/src/rules/morning.Morning.is_won, site/src/rules/morning.Morning.revealed, site/src/rules/morning.Morning.sunrise_call
+  only site/src/rules/diary may use site/src/rules/morning.stet except site/src/rules/morning.rings_heard, site/src/rules/morning.Morning.new, site/src/rules/morning.Morning.from_deck, site/src/rules/morning.Morning.trials_left, site/src/rules/morning.Morning.is_won, site/src/rules/morning.Morning.revealed, site/src/rules/morning.Morning.sunrise_call
 
 ui site/

@@ -7,6 +7,7 @@ import ./audio
 import ./rules/chalk { Chalk }
 import ./rules/diary { Diary, MorningId, Move, replay }
 import ./rules/horns { Muddle, Pair, Section }
+import ./rules/lessons { Deck, Lesson }
 import ./rules/morning { Clue, Morning, rings_heard }
 import ./rules/salvage { read_diary }
 import ./rules/standing { Standing, standing_of }
@@ -49,14 +50,16 @@ pub live warmth = @morning.lesson.trials - @stamped.size
 pub live can_sound = @stance == :resting and @warmth > 0 and not @morning.is_over
 pub live all_agree = @morning.roof.pairs().all(pair => rings_heard(@stamped, pair) == 0)
 
-pub fn standing(kept: MorningId) -> Standing {
-  // The open morning's row mustn't tell what the monks are still playing.
-  if kept == @id {
-    return standing_of(kept.lesson, @morning.roof, @stamped, @revealed)
-  }
+live decks = Lesson.all.map(lesson => Deck(lesson))
 
-  left = replay(Morning(kept.lesson, kept.number), @diary.entry(kept).moves)
-  standing_of(kept.lesson, left.roof, left.clues, left.revealed())
+pub fn standing(kept: MorningId) -> Standing {
+  deck = @decks[Int(kept.lesson)]
+
+  // The open morning's row mustn't tell what the monks are still playing.
+  if kept == @id { return standing_of(deck, @morning.roof, @stamped, @revealed) }
+
+  left = replay(Morning.from_deck(deck, kept.number), @diary.entry(kept).moves)
+  standing_of(deck, left.roof, left.clues, left.revealed())
 }
 
 // Once the address names the morning, playing another in a second tab can't take this one away.

@@ -71,8 +71,28 @@ pub fn Lesson.deal(self, seed: Int) -> Muddle {
   // A morning never begins with nothing to do.
   claim not Roof(@pair_count).is_matched(result)
 
-  start = Roof(@pair_count)
-  choices = @muddles().filter(muddle => not start.is_matched(muddle))
-  var rng = random.stream(seed, Int(self))
-  choices[rng.below(choices.size)]
+  Deck(self).deal(seed)
+}
+
+// Listing a lesson's muddles is most of the work of a deal, so many mornings can share one deck.
+pub type Deck { pub readonly lesson: Lesson, all: List<Muddle>, choices: List<Muddle> }
+  claim @all == @lesson.muddles()
+  claim @choices == unmatched(@lesson, @all)
+
+pub fn Deck.new(lesson: Lesson) -> Deck {
+  all = lesson.muddles()
+  choices = unmatched(lesson, all)
+  Deck { lesson, all, choices }
+}
+
+fn unmatched(lesson: Lesson, muddles: [Muddle]) -> List<Muddle> {
+  start = Roof(lesson.pair_count)
+  muddles.filter(muddle => not start.is_matched(muddle))
+}
+
+pub fn Deck.muddles(self) -> [Muddle] { @all }
+
+pub fn Deck.deal(self, seed: Int) -> Muddle {
+  var rng = random.stream(seed, Int(@lesson))
+  @choices[rng.below(@choices.size)]
 }

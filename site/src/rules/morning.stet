@@ -1,6 +1,6 @@
 // One morning's play. Only this module can see the true lengths before sunrise.
 import ./horns { Charm, Kind, Muddle, Pair }
-import ./lessons { Lesson }
+import ./lessons { Deck, Lesson }
 import ./roof { Roof, can_build, is_swap, leaves_other_mats, leaves_the_rest }
 
 pub data Clue { pair: Pair, rings: Int }
@@ -40,6 +40,12 @@ pub fn Morning.new(lesson: Lesson, seed: Int) -> Morning {
   }
 
   Morning { lesson, roof: Roof(lesson.pair_count), muddle: lesson.deal(seed) }
+}
+
+pub fn Morning.from_deck(deck: Deck, seed: Int) -> Morning {
+  claim identical(result, Morning(deck.lesson, seed))
+
+  Morning { lesson: deck.lesson, roof: Roof(deck.lesson.pair_count), muddle: deck.deal(seed) }
 }
 
 pub fn Morning.trials_left(self) -> Int { @lesson.trials - @clues.size }

@@ -75,3 +75,8 @@ test "following the hints wins every morning that could be dealt" {
   start = Morning(lesson, 1)
   expect follow_hints(lesson.muddles().map(muddle => Morning { ..start, muddle })) == longest
 }
+
+test "a deck deals the morning that its lesson does" (seed: Int) {
+  lesson = each(Lesson.all)
+  expect Morning.from_deck(Deck(lesson), seed) == Morning(lesson, seed)
+}

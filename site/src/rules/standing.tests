@@ -1,9 +1,10 @@
 import random
 import ./by_hand { fitting, sound_at_random, sound_horns }
+import ./lessons { Lesson }
 import ./morning { Morning }
 
 fn as_it_stands(morning: Morning) -> Standing {
-  standing_of(morning.lesson, morning.roof, morning.clues, morning.revealed())
+  standing_of(Deck(morning.lesson), morning.roof, morning.clues, morning.revealed())
 }
 
 fn known(morning: Morning) -> (Int, Bool) {
