@@ -36,3 +36,9 @@ test "the help tells of asking, of sure and lucky wins, and of looking back" {
     expect tab.has_text(css("dialog"), phrase)
   }
 }
+
+test "the help tells of the list of mornings, and what an unfinished one's row can say" {
+  tab = open_twins()
+  tab.click("How to play")
+  for phrase in ["“Your mornings”", "known to match"] { expect tab.has_text(css("dialog"), phrase) }
+}

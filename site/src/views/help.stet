@@ -48,6 +48,10 @@ pub view Help(on.close) {
         <b>"Look back. "</b>
         "After sunrise, two arrows go through the medallions. Each shows its true lengths, and how many muddles, or ways of mixing the sections up, still fitted. He says when the cloth first held enough, and after a loss he shows horns that would have won."
       </li>
+      <li>
+        <b>"Go back. "</b>
+        "Press the lesson’s name at the top. “Your mornings” lists the last hundred that you played, newest first, and a row opens its morning as you left it. Until sunrise a row goes by the cloth, so it may say only how many pairs are known to match."
+      </li>
     </ol>
     <shortcuts.Sheet class="wide-only" commands={keys.commands}/>
     <button class="primary" on.click={on.close()}>"Back to the roof"</button>
