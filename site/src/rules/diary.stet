@@ -94,9 +94,17 @@ pub fn Diary.entry(self, id: MorningId) -> Entry {
   @entries.first_where(entry => entry.id == id) else Entry { id }
 }
 
+pub spec fn has_no_repeats(entries: [Entry]) -> Bool {
+  every later in 0..entries.size {
+    every earlier in 0..later { entries[earlier].id != entries[later].id }
+  }
+}
+
 fn Diary.write(edit self, entry: Entry) {
   claim identical(@entry(entry.id), entry)
   claim @won == old @won
+  claim @entries.last()?.id == entry.id
+  claim if has_no_repeats(old @entries) { has_no_repeats(@entries) }
 
   // No other morning is lost while there's room.
   claim if old @entries.size < 100 {
@@ -112,6 +120,8 @@ fn Diary.write(edit self, entry: Entry) {
 pub fn Diary.add_move(edit self, id: MorningId, seen: [Move], move: Move) -> Bool {
   claim result == ((old self).entry(id).moves == seen)
   claim if result { @entry(id).moves == seen + [move] } else { identical(self, old self) }
+  claim if result { @played().first() == id }
+  claim if has_no_repeats(old @entries) { has_no_repeats(@entries) }
 
   var entry = @entry(id)
   if entry.moves != seen { return false }
@@ -122,6 +132,8 @@ pub fn Diary.add_move(edit self, id: MorningId, seen: [Move], move: Move) -> Boo
 
 pub fn Diary.advance_chalk(edit self, id: MorningId, section: Section) {
   claim @entry(id).moves == (old self).entry(id).moves
+  claim @played().first() == id
+  claim if has_no_repeats(old @entries) { has_no_repeats(@entries) }
 
   var entry = @entry(id)
   entry.chalk.advance(id.lesson, section)
@@ -130,6 +142,7 @@ pub fn Diary.advance_chalk(edit self, id: MorningId, section: Section) {
 
 pub fn Diary.record_win(edit self, id: MorningId) {
   claim @won == if old @won.has(id) { old @won } else { old @won + [id] }
+  claim identical(@entries, old @entries)
 
   if not @won.has(id) { @won.push(id) }
 }
@@ -141,7 +154,23 @@ pub fn Diary.latest(self) -> MorningId {
 }
 
 // The mornings that are kept, from the one that was played last to the oldest.
-pub fn Diary.played(self) -> List<MorningId> { @entries.map(entry => entry.id).reversed() }
+pub fn Diary.played(self) -> List<MorningId> {
+  claim result.size == @entries.size
+  claim every place, id in result { id == @entries[@entries.size - 1 - place].id }
+
+  // No kept morning is out of reach, no other is offered, and none is listed twice.
+  claim every id: MorningId {
+    result.has(id) == any entry in @entries { entry.id == id }
+  }
+
+  claim if has_no_repeats(@entries) {
+    every later in 0..result.size {
+      every earlier in 0..later { result[earlier] != result[later] }
+    }
+  }
+
+  @entries.map(entry => entry.id).reversed()
+}
 
 // The lesson's first morning that hasn't been played.
 pub fn Diary.fresh(self, lesson: Lesson) -> MorningId {

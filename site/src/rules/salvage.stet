@@ -1,7 +1,7 @@
 // Reading the diary back from the browser, where it may have been damaged.
 import json { Json }
 import ./chalk { Mark }
-import ./diary { Diary, Entry, MorningId, Move }
+import ./diary { Diary, Entry, MorningId, Move, has_no_repeats }
 import ./horns { Charm, Kind }
 import ./roof { Roof, can_build }
 
@@ -43,6 +43,7 @@ fn objects_in(text: Str) -> List<Str> {
 
 fn keep_playable(found: Diary) -> Diary {
   claim result.won == found.won
+  claim has_no_repeats(result.entries)
 
   // A morning has all of its first playable entry, whatever the others hold, or else begins again.
   claim every id: MorningId {

@@ -1,5 +1,4 @@
 // The dialog for choosing a lesson, a morning by its number, or one that has been played.
-import router
 import widgets/dialog
 import ../address
 import ../game
@@ -19,7 +18,7 @@ pub view Mornings(on.close) {
   var is_refused = false
 
   fn go_to(id: MorningId) {
-    router.push(address.of(id))
+    address.open(id)
     on.close()
   }
 
