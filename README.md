@@ -73,10 +73,12 @@ These are **proved,** of the code in site/src/rules. A proof covers the calls th
 - There’s no looking back before sunrise. A win is lucky just when its horns would lose in some muddle that fits the cloth and doesn’t begin matched. The horns that he shows after a loss would have won, and he calls them certain just when they match in every muddle that fits.
 - The diary takes a move just when it follows the moves that the tab has seen, and then gives it back after them. Chalking changes none of that morning’s moves.
 - Of the records found in a saved diary, each morning gets the whole of its first playable one, or else begins again. No record costs a win, and leaving one out always marks the diary as damaged. Finding the records and the wins in the text, and judging which records are playable, are only tested.
+- The list has every morning in the diary and no other, in the reverse of the diary’s order, and a move or a chalk mark puts its morning at the top. A diary that’s read from the browser has no morning twice, and no move, chalk mark or win adds a repeat, so each is listed once.
+- A row says won, lost or unfinished just as its morning is, and after sunrise its count of matching pairs is the true one. Before sunrise the count is the fewest in any muddle that fits the cloth, so it’s never more than the truth. It’s given as exact just when all those muddles agree, and is then true. Handing each row its own morning, and putting it into words, are only tested.
 
 When he says that you know enough, his arrangement is **checked on every call** against all the muddles that are left.
 
-The **compiler** keeps a view from dealing or listing muddles, from playing on a copy of the morning, and from asking a morning any question but those that package.stet lists. That guards against a slip, and no more. game.stet may replay any moves, and since a morning’s number is its seed, anyone who rewrote the deal could work the lengths out. The compiler also keeps the functions that give a hint or step to one, that ask a question or close its answer, and that step through the medallions, from saving anything. So they can’t change the horns, the cloth, the chalk, the tea or the wins. An answer and its reason come from pure functions that are given only the lesson, the cloth and the question, so mornings that share those get the same ones.
+The **compiler** keeps a view from dealing or listing muddles, from playing on a copy of the morning, and from asking a morning any question but those that package.stet lists. That guards against a slip, and no more. game.stet may replay any moves, and since a morning’s number is its seed, anyone who rewrote the deal could work the lengths out. The compiler also keeps the functions that give a hint or step to one, that ask a question or close its answer, that step through the medallions, and that open a morning from the chooser, from saving anything. So they can’t change the horns, the cloth, the chalk, the tea or the wins. An answer and its reason come from pure functions that are given only the lesson, the cloth and the question, so mornings that share those get the same ones. A row comes from a pure function too, which before sunrise is given only the lesson’s muddles, the horns and the cloth.
 
 These are **only tested:**
 - Each morning can be reasoned out before the tea cools. One test plays all 9,952 muddles as real mornings: it takes the plainest hint, lays its horns out, sounds them, and wins at sunrise. That’s where the table’s last column comes from. Someone who spends trials badly can still run out, and he then says that he’s guessing.
@@ -87,18 +89,19 @@ These are **only tested:**
 - The lists have every muddle, and a seed goes on dealing the same one.
 - Saved text that can’t be read costs just the morning or the win that it’s in, and brings the warning. A diary that isn’t damaged opens whole, without one.
 - Chalk, saving in the browser, replaying a saved move as the right one, and playing in two tabs at once.
+- That a row opens its own morning as it was left, that the other rows keep their order, and that what’s saved is the same afterward. So are the list’s keys, its names for a screen reader, and a hundred rows on a phone’s screen. Its rows are also compared for the two tabs whose horns would win in one and lose in the other.
 - All that’s drawn and said. Page tests read back the rings in the bowl and the medallions, the charms, the totals and the smile. Colors and focus rings were checked only by eye.
 - The horns’ two notes are 0.9 Hz apart for each ring, and in unison when the tea is still. test/listen.py records the built page in Chromium, and measures the pitches. Nothing checks their tone.
 
-His speed was **measured by hand.** The hardest question that a search of full festival cloths could find took 0.26 s in Chromium, on a machine that’s faster than most phones.
+His speed was **measured by hand.** The hardest question that a search of full festival cloths could find took 0.26 s in Chromium, on a machine that’s faster than most phones. There the chooser opened in 0.08 s with a hundred finished festival mornings, and in 0.25 s with a hundred that were barely begun, which is the slowest case found.
 
 ## The code
 | In site/src | What it has |
 |-|-|
-| rules/ | Horns, lessons, a morning’s play, reasoning, hints, questions, hindsight and the diary, with no vars or views |
+| rules/ | Horns, lessons, a morning’s play, reasoning, hints, questions, hindsight, the diary and how a morning stands, with no vars or views |
 | game.stet, hinting.stet, asking.stet, looking_back.stet | The page’s state |
 | story.stet | What’s said on the roof |
-| views/ | The cloth, the scene, the mats, his answers, looking back and the dialogs |
+| views/ | The cloth, the scene, the mats, his answers, looking back, the dialogs and the list of mornings |
 | art/ | The drawings |
 
-It uses Stet’s look, icons, dialog, tooltips and shortcuts, and the dragging from extra/sortable. It leaves that package’s lists, which insert a row and shift the others, because sections swap between fixed places. It leaves extra/data_table, because the cloth is a picture in the order of the trials, with nothing to sort or filter, as are the measured horns, and toasts, because the teacher’s line carries the news, and the warning of damage has to go at the next move, where a toast goes by the clock. His answer isn’t a dialog, since that would cover the framed medallions and stop the player from swapping.
+It uses Stet’s look, icons, dialog, tooltips and shortcuts, and the dragging from extra/sortable. It leaves that package’s lists, which insert a row and shift the others, because sections swap between fixed places. It leaves extra/data_table, because the cloth is a picture in the order of the trials, with nothing to sort or filter, as are the measured horns, and toasts, because the teacher’s line carries the news, and the warning of damage has to go at the next move, where a toast goes by the clock. “Your mornings” isn’t a data table either: its order is fixed, and each row is one button that reads as a phrase. At the chooser’s width a table’s rows would become cards, and without pages it draws only those in view, which hides the rest from a screen reader. His answer isn’t a dialog, since that would cover the framed medallions and stop the player from swapping.
