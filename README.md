@@ -89,7 +89,7 @@ These are **only tested:**
 - The lists have every muddle, and a seed goes on dealing the same one.
 - Saved text that can’t be read costs just the morning or the win that it’s in, and brings the warning. A diary that isn’t damaged opens whole, without one.
 - Chalk, saving in the browser, replaying a saved move as the right one, and playing in two tabs at once.
-- That a row opens its own morning as it was left, that the other rows keep their order, and that what’s saved is the same afterward. So are the list’s keys, its names for a screen reader, and a hundred rows on a phone’s screen. Its rows are also compared for the two tabs whose horns would win in one and lose in the other.
+- That a row opens its own morning as it was left, that the other rows keep their order, and that what’s saved is the same afterward. Tests also use the list by keyboard and by touch, read its names as a screen reader would, and fit a hundred rows on a phone’s screen. Its rows are compared for the two tabs whose horns would win in one and lose in the other.
 - All that’s drawn and said. Page tests read back the rings in the bowl and the medallions, the charms, the totals and the smile. Colors and focus rings were checked only by eye.
 - The horns’ two notes are 0.9 Hz apart for each ring, and in unison when the tea is still. test/listen.py records the built page in Chromium, and measures the pitches. Nothing checks their tone.
 
