@@ -54,31 +54,46 @@ A row gives the lesson, the number, whether the morning is won, lost or unfinish
 After sunrise the count is the true one, and includes pairs that the monks never reached. Before it, the count goes by the cloth and the smith’s measures, as the teacher does. If it’s the same in every muddle that fits, the row says “1 of 3 pairs match”. Otherwise it gives the fewest, as “1 of 3 pairs known to match”. While the monks are playing, the open morning’s row waits for them, as the cloth and the verdict do.
 
 ## The rules that it keeps
-These are **proved,** of the code in site/src/rules. A proof covers the calls that return, so that nothing panics or hangs is only tested. So is the page’s part: turning a press into the right move, and showing the answer.
+The rules below are **proved,** of the code in site/src/rules. A *muddle* is one way that the lengths could be shared out among the sections, and it *fits* if it would have made every medallion on the cloth. Three things that all these rules rely on are only tested:
+- that nothing panics or hangs;
+- that the page turns a press into the right move, and shows the right answer in the right words;
+- that each lesson’s list of muddles is complete. “Every muddle” means every one on that list.
+
+**The horns and the tea**
 - The rings are the difference between two horns’ lengths, so the tea is still just when they agree.
 - The same two horns always make the same rings, and would if the other were the longer.
-- A morning begins before sunrise, with no clues, the horns in the order of their charms, and a pair that doesn’t match. Its muddle is its seed’s, and is on its lesson’s list.
+- A morning begins before sunrise, with no clues, the horns in the order of their charms, and a pair that doesn’t match. Its muddle is the one that its number deals from its lesson’s list.
 - Each of a morning’s sections is always in just one horn.
 - Before sunrise, a swap has its two sections change places, and moves no others.
-- Before sunrise, laying out two horns that can be built brings them to one mat. On the other mats only their sections move, and a mat that had none of them is left alone. The horns of every medallion and every hint can be built.
+- Before sunrise, laying out the two horns of a medallion or a hint brings them to one mat. The other mats give up only the sections that those horns need.
 - Every clue is true. Sounding new horns over warm tea adds just that clue. Sounding the same two again costs nothing, and cold tea gives no clues.
-- Before sunrise, a morning tells nothing of its muddle but the rings of each trial. If two mornings look alike, they give the same answers, and after the same move they can differ only in a new medallion’s rings.
-- At sunrise, any arrangement that matches every pair wins, and no other does. So hearing every pair agree is enough. A morning gives out its lengths only then, and no move changes it afterward.
-- The sunrise call gives each pair’s true rings in turn, and stops at the first that disagrees. It ends in still tea just when the morning is won.
-- The teacher rules out just the muddles that contradict a clue. A fact that he picks as certain holds in all the rest, and so in the real morning. Putting it into words, and that he finds one whenever he could, are only tested.
-- Once the tea is cold, his last hint has horns for every mat, and they stand a chance: they win in some muddle that fits the cloth and doesn’t begin matched. It needn’t be the likeliest.
-- When he’s asked, he lists just the answers that some muddle fitting the cloth would give, smallest first. If there’s only one, he gives a reason. The real answer is always among his.
-- A reason’s medallions, with the measures, make its answer certain. No fewer would, and no set of as many comes earlier.
+- Before sunrise, a morning tells nothing of its muddle but the rings of each trial. Two mornings that look alike still do after the same move, apart from a new medallion’s rings.
+
+**Sunrise**
+- Any arrangement that matches every pair wins, and no other does. So hearing every pair agree is enough. A morning gives out its lengths only at sunrise, and no move changes it afterward.
+- The monks sound each pair in turn, with its true rings, and stop at the first that disagrees. The tea ends still just when the morning is won.
+- There’s no looking back before sunrise. A win is lucky just when its horns would lose in some muddle that fits and doesn’t begin matched.
+- The horns that the teacher shows after a loss would have won. He calls them certain just when they match in every muddle that fits.
+
+**The teacher**
+- He rules out just the muddles that don’t fit. A fact that he picks as certain holds in all the rest, and so in the real morning. That his hint tells those facts, and that he finds one whenever he could, are only tested.
+- Once the tea is cold, his last hint has a pair for every mat, and they stand a chance: they all match in some muddle that fits and doesn’t begin matched. It needn’t be the likeliest. That no two of those pairs need the same section is only tested.
 - If every mat’s pair is certain to agree, a hint that points at horns points at those. Otherwise it doesn’t depend on how the horns lie.
-- There’s no looking back before sunrise. A win is lucky just when its horns would lose in some muddle that fits the cloth and doesn’t begin matched. The horns that he shows after a loss would have won, and he calls them certain just when they match in every muddle that fits.
-- The diary takes a move just when it follows the moves that the tab has seen, and then gives it back after them. Chalking changes none of that morning’s moves.
-- Of the records found in a saved diary, each morning gets the whole of its first playable one, or else begins again. No record costs a win, and leaving one out always marks the diary as damaged. Finding the records and the wins in the text, and judging which records are playable, are only tested.
-- The list has every morning in the diary and no other, in the reverse of the diary’s order, and a move or a chalk mark puts its morning at the top. A diary that’s read from the browser has no morning twice, and no move, chalk mark or win adds a repeat, so each is listed once.
-- A row says won, lost or unfinished just as its morning is, and after sunrise its count of matching pairs is the true one. Before sunrise the count is the fewest in any muddle that fits the cloth, so it’s never more than the truth. It’s given as exact just when all those muddles agree, and is then true. Handing each row its own morning, and putting it into words, are only tested.
+- When he’s asked, he lists just the answers that some muddle that fits would give, smallest first. The real answer is always among them. If there’s only one, he gives a reason.
+- A reason’s medallions, with the measures, make its answer certain. No fewer would, and no set of as many comes earlier.
 
-When he says that you know enough, his arrangement is **checked on every call** against all the muddles that are left.
+**The diary of saved play, and “Your mornings”**
+- A move is added to a morning just when the tab has seen all of that morning’s earlier moves, and it goes after them. Chalking changes none of those moves.
+- When a saved diary is read, each morning gets the whole of its first playable record, or else begins again. Leaving a record out costs no win, and always marks the diary as damaged. Finding the records and the wins in the text, and judging which records are playable, are only tested.
+- The list has each morning in the diary just once, and no other. A move or a chalk mark puts its morning at the top. That the diary keeps the last hundred mornings, and forgets only the oldest, is only tested.
+- A row says won, lost or unfinished just as its morning is. After sunrise its count of matching pairs is the true one. Before sunrise it’s the fewest in any muddle that fits, so it’s never too high, and it’s given as exact just when all those muddles agree. Handing each row its own morning is only tested.
 
-The **compiler** keeps a view from dealing or listing muddles, from playing on a copy of the morning, and from asking a morning any question but those that package.stet lists. That guards against a slip, and no more. game.stet may replay any moves, and since a morning’s number is its seed, anyone who rewrote the deal could work the lengths out. The compiler also keeps the functions that give a hint or step to one, that ask a question or close its answer, that step through the medallions, and that open a morning from the chooser, from saving anything. So they can’t change the horns, the cloth, the chalk, the tea or the wins. An answer and its reason come from pure functions that are given only the lesson, the cloth and the question, so mornings that share those get the same ones. A row comes from a pure function too, which before sunrise is given only the lesson’s muddles, the horns and the cloth.
+When he says that you know enough, his arrangement is **checked on every call** against all the muddles that fit.
+
+The **compiler** guards against these slips:
+- A view can’t deal or list muddles, play on a copy of the morning, or ask a morning any question but those that package.stet lists. That doesn’t stop a cheat: game.stet may replay any moves, and anyone who rewrote the deal could work the lengths out from a morning’s number.
+- The functions that give a hint or step to one, ask a question or close its answer, step through the medallions, or open a morning from the chooser can’t save anything. So they can’t change the horns, the cloth, the chalk, the tea or the wins. That their buttons save nothing, and that the page saves nothing as a morning opens, are only tested.
+- His answer and its reason depend only on the lesson, the cloth and the question. Before sunrise, a row’s count depends only on the lesson, the horns and the cloth.
 
 These are **only tested:**
 - Each morning can be reasoned out before the tea cools. One test plays all 9,952 muddles as real mornings: it takes the plainest hint, lays its horns out, sounds them, and wins at sunrise. That’s where the table’s last column comes from. Someone who spends trials badly can still run out, and he then says that he’s guessing.
