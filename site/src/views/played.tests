@@ -46,6 +46,14 @@ fn play_three_mornings() -> BrowserTab {
   tab
 }
 
+fn lose_a_hundred_festivals(tab: BrowserTab) {
+  tab.visit("/?lesson=festival&morning=1")
+  for number in 1..=100 {
+    risk_sunrise(tab)
+    if number < 100 { tab.click("Another morning") }
+  }
+}
+
 fn saved_diary(tab: BrowserTab) -> Text {
   tab.stored(:local, "diary") else panic("nothing is saved")
 }
@@ -111,6 +119,54 @@ test "a morning whose record is damaged has no row, and if it's begun again the 
   expect rows(tab) == [again, festival_row, first_row]
 }
 
+fn damage_label(tab: BrowserTab, damaged: Str) {
+  tab.store(:local, "diary", saved_diary(tab).replace(`"won"`, damaged), is_heard: false)
+  tab.reload()
+  expect tab.has_text(role(:alert), "couldn’t be read")
+}
+
+fn cards_with_wins(tab: BrowserTab) -> List<Text> {
+  tab.click(css(".which"))
+  found = tab.texts(css(".lesson:has(.wins) :is(strong, .wins)"))
+  tab.click("Close")
+  found
+}
+
+test "a damaged letter in the name of the wins costs no win and no row, then or later" {
+  set_time_limit(120s)
+  tab = open_muted("/")
+  for kind in ["mouth", "bell", "mouth"] {
+    swap(tab, kind, "sun", "moon")
+    risk_sunrise(tab)
+    tab.click("Another morning")
+  }
+
+  risk_sunrise(tab)
+  tab.click("Another morning")
+  sound(tab, 1)
+  damage_label(tab, each(`"wom"`, `won"`, `"on"`, `"wn"`, `"wo"`, `"won`))
+  tab.click(css(".which"))
+  expect tab.texts(css(".played .outcome")) == ["unfinished", "lost", "won", "won", "won"]
+  tab.click("Close")
+  expect cards_with_wins(tab) == ["First lesson", "3 matched"]
+
+  tab.visit("/?lesson=twins&morning=1")
+  sound(tab, 1)
+  tab.reload()
+  expect tab.count(role(:alert)) == 0
+  expect cards_with_wins(tab) == ["First lesson", "3 matched"]
+}
+
+test "nor does it cost the win of a forgotten morning, or make a win of a lost one" {
+  set_time_limit(300s)
+  tab = win_first_lesson()
+  lose_a_hundred_festivals(tab)
+  damage_label(tab, `"wom"`)
+  listed = rows(tab)
+  expect listed.size == 100 and listed.all(row => row.starts_with("The festival"))
+  expect cards_with_wins(tab) == ["First lesson", "1 matched"]
+}
+
 test "reading the list and opening each morning from it changes nothing" {
   tab = play_three_mornings()
   swap(tab, "bell", "sun", "leaf")
@@ -166,12 +222,7 @@ test "the keyboard reaches the rows after Close, and a screen reader gets a name
 test "a hundred mornings push out the first, but not its win, and begun again it has a new row" {
   set_time_limit(300s)
   tab = win_first_lesson()
-  tab.visit("/?lesson=festival&morning=1")
-  for number in 1..=100 {
-    risk_sunrise(tab)
-    if number < 100 { tab.click("Another morning") }
-  }
-
+  lose_a_hundred_festivals(tab)
   listed = rows(tab)
   expect listed.size == 100
   for place, row in listed {
