@@ -142,3 +142,68 @@ test "a diary that's cut short keeps all that came before the cut" {
     }
   }
 }
+
+// How the page saves a diary, and two ways that an editor might leave it.
+type Layout = saved | wins_first | spaced
+
+fn Layout.write(self, diary: Diary) -> Text {
+  (entries, won) = (json.encode(diary.entries), json.encode(diary.won))
+  match self {
+    :saved => json.encode(diary)
+    :wins_first => `{"won":` + won + `,"entries":` + entries + `}`
+    :spaced => ` { "entries" : ` + entries + ` , "won" : ` + won + ` } `
+  }
+}
+
+// The text with a "~" for each byte of these records.
+fn blank_out(text: Str, entries: [Entry], won: [MorningId]) -> Text {
+  var rest: Text = text
+  for record in entries.map(entry => json.encode(entry)) + won.map(id => json.encode(id)) {
+    rest = rest.replace(record, "~".repeat(record.size))
+  }
+
+  rest
+}
+
+// Each way to lose the character at `at`, to change it, or to add one beside it.
+fn slips(text: Str, at: Int, characters: Str) -> List<Text> {
+  (before, here, after) = (text[..at], text[at..at + 1], text[at + 1..])
+  var middles: List<Text> = [""]
+  for character in characters.chars {
+    middles += ["{character}", "{character}{here}", "{here}{character}"]
+  }
+
+  middles.filter(middle => middle != here).map(middle => "{before}{middle}{after}")
+}
+
+const awkward = `{}[]",:\ 0é`
+
+test "one wrong character between the records costs nothing, and adds nothing" (seed: Int) {
+  set_time_limit(120s)
+  full = played(seed)
+  var rng = random.new(seed)
+  diary = Diary { entries: full.entries[rng.below(4)..], won: full.won[rng.below(3)..] }
+  text = Layout.all[rng.below(3)].write(diary)
+  for at, byte in blank_out(text, diary.entries, diary.won).bytes {
+    if byte == '~' { continue }
+    for damaged in slips(text, at, "{awkward}{Char(u8(rng.below(128)))}") {
+      was_damaged = json.try_decode<json.Tree>(damaged) != json.try_decode<json.Tree>(text)
+      expect (damaged, opened(damaged)) == (damaged, Diary { ..diary, was_damaged })
+    }
+  }
+}
+
+test "one wrong character anywhere costs no win whose own record is intact" {
+  set_time_limit(120s)
+  diary = played(1)
+  text = each(Layout.all).write(diary)
+  without_entries = blank_out(text, diary.entries, [])
+  for at in 0..text.size {
+    intact = diary.won.filter(id => blank_out(without_entries, [], [id])[at] == without_entries[at])
+    for damaged in slips(text, at, awkward) {
+      won = opened(damaged).won
+      expect (damaged, intact.filter(id => won.has(id))) == (damaged, intact)
+      expect won.size <= diary.won.size
+    }
+  }
+}
