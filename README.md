@@ -32,7 +32,7 @@ No morning begins with every pair matched, and you may rely on that. The teacher
 
 A morning’s number is its seed, so an address such as `?lesson=festival&morning=12` deals the same puzzle to everyone. The browser keeps your wins, and the last hundred mornings that you played. A loss isn’t kept for good: an older morning begins again with warm tea, even if its lengths were shown. Two tabs on one morning share it. If a tab has missed the other’s move, its next move only brings it up to date.
 
-If that diary is damaged, only what can’t be read is lost. A morning begins again, whole, if its record is garbled, lacks a part, or has a move or a chalk mark that its lesson doesn’t. The other mornings stay, and so does every win that can be read. The page says that some saved play couldn’t be read, until the next move or chalk mark. It can’t notice damage that turns one good record into another, and if two then name the same morning, the first stands.
+If that diary is damaged, the page keeps what it can read. A morning begins again, whole, if its record is garbled, lacks a part, or has a move or a chalk mark that its lesson doesn’t. The other mornings stay. One character that’s changed, lost or added never costs a win whose own record is intact, and between the records it costs nothing and adds no win. Wider damage can cost good wins, as when it spoils both the name of their list and one of them. The page says that some saved play couldn’t be read, until the next move or chalk mark. It can’t notice damage that turns one good record into another, and if two then name the same morning, the first stands.
 
 ## His answers
 He goes by the cloth and the smith’s measures, and never by chalk. If several answers are possible, he lists them all, smallest first. If only one is, he gives its **reason:** the fewest medallions that make it certain, which is none if the measures are enough. Among equally small sets he takes the one whose last medallion is earliest, then whose last but one is, and so on. He says every way that each one’s rings could have been made, using only the measures, that medallion and those before it in the reason. Those medallions are framed on the cloth, and repeated beside his words.
@@ -102,7 +102,7 @@ These are **only tested:**
 - Stepping back and forward gives the same words, reaches only the hints that he has given, and leaves the horns, the cloth and the tea alone.
 - The page gives nothing away before sunrise. Two tabs make the same moves in muddles that give the same clues: either long and short are reversed, or the same horns would win in one and lose in the other. Their words and labels are compared after each step, and the reversal is tried in each lesson. Their drawings are compared at a few moments of “Two pairs”, by a list of attributes.
 - The lists have every muddle, and a seed goes on dealing the same one.
-- Saved text that can’t be read costs just the morning or the win that it’s in, and brings the warning. A diary that isn’t damaged opens whole, without one.
+- Saved text that can’t be read costs just the morning or the win that it’s in, and brings the warning. A diary that isn’t damaged opens whole, without one. One character is lost, changed or added at every place of a diary, to see that no other win goes, and that nothing does if it’s between the records.
 - Chalk, saving in the browser, replaying a saved move as the right one, and playing in two tabs at once.
 - That a row opens its own morning as it was left, that the other rows keep their order, and that what’s saved is the same afterward. Tests also use the list by keyboard and by touch, read its names as a screen reader would, and fit a hundred rows on a phone’s screen. Its rows are compared for the two tabs whose horns would win in one and lose in the other.
 - All that’s drawn and said. Page tests read back the rings in the bowl and the medallions, the charms, the totals and the smile. Colors and focus rings were checked only by eye.

@@ -20,25 +20,37 @@ fn read_whole<T: Json + Owned, Fields: Json>(text: Str) -> T? {
 }
 
 fn read_in_pieces(text: Str) -> Diary {
-  // An entry's id looks just like a win, so wins are sought only under their own name.
-  wins = (text.cut_last_text(`"won"`).1 else "").cut_text(`"entries"`).0
+  objects = enclosed(text, '{', '}')
   Diary {
-    entries: objects_in(text).filter_map(object => read_whole<Entry, EntryFields>(object)),
-    won: objects_in(wins).filter_map(object => json.try_decode<MorningId>(object)),
+    entries: objects.filter_map(object => read_whole<Entry, EntryFields>(object)),
+    won: wins_in(text),
     was_damaged: true,
   }
 }
 
-// One stray quote stops a JSON parser, so this goes by braces alone. No word in a diary has one, so
-// those of an undamaged object pair up, whatever lies around it.
-fn objects_in(text: Str) -> List<Str> {
-  var objects = List<Str>(), starts = List<Int>()
-  for at, byte in text.bytes {
-    if byte == '{' { starts.push(at) }
-    if byte == '}' and starts.pop() is some(start) { objects.push(text[start..at + 1]) }
+// An entry's id looks just like a win, so wins are known by their list's name. If that's what was
+// damaged, they're known by their list, which has nothing else in it.
+fn wins_in(text: Str) -> List<MorningId> {
+  after_name = text.cut_last_text(`"won"`).1 else {
+    lists = enclosed(text, '[', ']')
+    return lists.flat_map(list => json.try_decode<List<MorningId>>(list) else [])
   }
 
-  objects
+  // An editor may have put the entries last. They begin with two names, of which one may be lost.
+  wins = after_name.cut_text(`"entries"`).0.cut_text(`"id"`).0
+  enclosed(wins, '{', '}').filter_map(object => json.try_decode<MorningId>(object))
+}
+
+// One stray quote stops a JSON parser, so this goes by brackets alone. No word in a diary has one,
+// so those of an undamaged object or list pair up, whatever lies around it.
+fn enclosed(text: Str, opening: u8, closing: u8) -> List<Str> {
+  var parts = List<Str>(), starts = List<Int>()
+  for at, byte in text.bytes {
+    if byte == opening { starts.push(at) }
+    if byte == closing and starts.pop() is some(start) { parts.push(text[start..at + 1]) }
+  }
+
+  parts
 }
 
 fn keep_playable(found: Diary) -> Diary {
