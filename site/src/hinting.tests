@@ -1,6 +1,7 @@
 import test_tabs { BrowserTab, css, wait }
 import ./helpers {
-  charms_on, lay_winning_twins, make_four_trials, open_muted, open_twins, said, sound, swap,
+  charms_on, lay_winning_twins, make_four_trials, open_muted, open_twins, risk_sunrise, said, sound,
+  swap,
 }
 
 with test_tabs
@@ -71,6 +72,68 @@ test "his last hint doesn't keep horns that would win only by luck" {
   lay_winning_twins(tab)
   take_plainest_hint(tab)
   expect [1, 2].any(pair => charms_on(tab, pair) == "sun sun sun leaf moon leaf")
+}
+
+// Two pairs, morning 2, with tea for one more trial. Sounding pair 2 then leaves ten muddles that
+// fit, of which six don't begin matched.
+fn make_seven_trials() -> BrowserTab {
+  tab = open_muted("/?lesson=twins&morning=2")
+  swap(tab, "middle", "moon", "leaf")
+  for pair in 1..=2 { sound(tab, pair) }
+  swap(tab, "mouth", "sun", "drop")
+  sound(tab, 2)
+  swap(tab, "middle", "leaf", "drop")
+  for pair in 1..=2 { sound(tab, pair) }
+  swap(tab, "middle", "sun", "moon")
+  sound(tab, 1)
+  swap(tab, "middle", "leaf", "drop")
+  sound(tab, 1)
+  tab
+}
+
+const sure_win = "“The cloth alone leaves room for doubt. But no morning begins matched, so I can show you a way that’s sure to win.” The horns lie ready."
+
+test "over cold tea, his last hint keeps horns that are a sure win, or else lays some out" {
+  set_time_limit(120s)
+  tab = make_seven_trials()
+  sound(tab, 2)
+  expect tab.texts(css(".panel .count")) == ["2 rings", "2 rings"] + List<Text>.filled(6, "1 ring")
+  is_sure_already = each(true, false)
+  if is_sure_already {
+    swap(tab, "mouth", "moon", "leaf")
+    expect charms_on(tab, 1) == "drop moon sun leaf leaf moon"
+    expect charms_on(tab, 2) == "moon sun leaf sun drop drop"
+  }
+
+  before = [charms_on(tab, 1), charms_on(tab, 2)]
+  take_plainest_hint(tab)
+  (words, after) = (said(tab), [charms_on(tab, 1), charms_on(tab, 2)])
+  risk_sunrise(tab)
+  expect tab.texts(css(".words h2")) == ["Matched in 8 trials: a sure win."]
+  expect (after == before) == is_sure_already
+  expect words == sure_win
+}
+
+test "while the tea is warm, he still asks for a trial" {
+  tab = make_seven_trials()
+  take_plainest_hint(tab)
+  expect said(tab).starts_with("“Try leaf-sun-sun with sun-moon-drop.")
+}
+
+test "where no horns are a sure win, he still guesses" {
+  tab = open_twins()
+  sound(tab, 1)
+  for (first, second) in [
+    ("sun", "moon"), ("sun", "leaf"), ("moon", "leaf"), ("moon", "drop"), ("leaf", "drop"),
+    ("sun", "leaf"), ("sun", "drop"),
+  ] {
+    swap(tab, "mouth", first, second)
+    sound(tab, 1)
+  }
+
+  expect tab.texts(css(".panel .count")) == [5, 5, 4, 6, 5, 5, 6, 4].map(rings => "{rings} rings")
+  take_plainest_hint(tab)
+  expect said(tab).contains("only a guess")
 }
 
 test "the player can step back through his hints and forward again, after laying the horns out" {
