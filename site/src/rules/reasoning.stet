@@ -2,7 +2,9 @@
 import ./horns { Charm, Horn, Kind, Muddle, Pair }
 import ./lessons { Lesson }
 import ./morning { Clue }
-import ./roof { Roof, can_build }
+import ./roof { Roof, can_build, leaves_the_rest, share_a_section }
+
+part proofs/reasoning
 
 // Three sections can differ by at most four fingers each.
 const most_rings = 12
@@ -42,32 +44,81 @@ pub fn advise(lesson: Lesson, muddles: [Muddle]) -> Advice {
   :sound(pair)
 }
 
+// `winner` wins in all the muddles, and has the pairs that lie on `roof` before `mat`.
+spec fn finishes(winner: Roof, roof: Roof, muddles: [Muddle], mat: Int) -> Bool {
+  winner.pair_count() == roof.pair_count()
+    and (every muddle in muddles { winner.is_matched(muddle) })
+    and every done in 0..roof.pair_count() { done >= mat or lies_on(winner, roof.pair(done)) }
+}
+
+spec fn lies_on(roof: Roof, pair: Pair) -> Bool {
+  any mat in 0..roof.pair_count() { roof.pair(mat).has_same_horns(pair) }
+}
+
 // Looks for an arrangement that wins in all the muddles, leaving the mats before `mat` as they are.
 pub fn sure_roof(roof: Roof, muddles: [Muddle], mat: Size = 0) -> Roof? {
   claim if result is some(sure) {
     sure.pair_count() == roof.pair_count() and every muddle in muddles { sure.is_matched(muddle) }
   }
 
+  // It misses none.
+  claim if result is none {
+    every winner: Roof { not finishes(winner, roof, muddles, mat) }
+  }
+
   if mat >= roof.pair_count() {
     return if muddles.all(muddle => roof.is_matched(muddle)) { roof } else { none }
   }
 
-  var pairs: List<Pair> = [roof.pair(mat)]
-  for kind in Kind.all {
-    pairs = pairs.flat_map(pair => variations(pair, kind, roof.horns[2 * mat..]))
+  pairs = choices_for(roof, mat)
+  for tried, pair in pairs {
+    invariant every winner: Roof {
+      if finishes(winner, roof, muddles, mat) {
+        every other in pairs[..tried] { not lies_on(winner, other) }
+      }
+    }
 
-    // The order of the horns doesn't matter, so this mouth may as well stay where it is.
-    pairs.retain(pair => pair.upper.mouth == roof.pair(mat).upper.mouth)
-  }
-
-  for pair in pairs {
     if not always_agrees(pair, muddles) { continue }
     var next = roof
     next.lay_out(mat, pair)
+    proof laying_goes_on(roof, next, muddles, mat, pair)
     if sure_roof(next, muddles, mat: mat + 1) is some(sure) { return sure }
   }
 
+  prove every winner: Roof { not finishes(winner, roof, muddles, mat) } by {
+    if finishes(winner, roof, muddles, mat) { has_a_choice(winner, roof, muddles, mat) }
+  }
+
   none
+}
+
+// `pair` could go on `mat` and leave the earlier mats alone, with its upper mouth where it is.
+spec fn is_choice(pair: Pair, roof: Roof, mat: Int) -> Bool {
+  can_build(pair, roof.pair_count())
+    and pair.upper.mouth == roof.pair(mat).upper.mouth
+    and every done in 0..mat { not share_a_section(roof.pair(done), pair) }
+}
+
+fn choices_for(roof: Roof, mat: Int) -> List<Pair> {
+  require 0 <= mat < roof.pair_count()
+  claim every pair: Pair { result.has(pair) == is_choice(pair, roof, mat) }
+
+  lying = roof.pair(mat)
+  var pairs: List<Pair> = [lying]
+  for done, kind in Kind.all {
+    invariant every pair: Pair {
+      pairs.has(pair) == (is_choice(pair, roof, mat) and keeps(pair, lying, done))
+    }
+
+    spec before = pairs
+    pairs = pairs.flat_map(pair => variations(pair, kind, roof.horns[2 * mat..]))
+    proof varying_frees_a_kind(before, pairs, roof, mat, kind)
+
+    // The order of the horns doesn't matter, so this mouth may as well stay where it is.
+    pairs.retain(pair => pair.upper.mouth == lying.upper.mouth)
+  }
+
+  pairs
 }
 
 fn always_agrees(pair: Pair, muddles: [Muddle]) -> Bool {
@@ -93,7 +144,9 @@ spec fn is_variation(varied: Pair, pair: Pair, kind: Kind, horns: [Horn]) -> Boo
 
 // `pair`, with each choice of two sections of one kind from among `horns`.
 fn variations(pair: Pair, kind: Kind, horns: [Horn]) -> List<Pair> {
-  claim every varied in result { is_variation(varied, pair, kind, horns) }
+  claim every varied: Pair {
+    result.has(varied) == is_variation(varied, pair, kind, horns)
+  }
 
   var found = List<Pair>()
   for first in horns {
