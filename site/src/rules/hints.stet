@@ -72,6 +72,45 @@ pub fn Hint.for_roof(self, roof: Roof, lesson: Lesson, clues: [Clue]) -> Hint {
   if always_wins { Hint { ..self, pairs: roof.pairs() } } else { self }
 }
 
+spec fn is_sure_win(roof: Roof, lesson: Lesson, clues: [Clue]) -> Bool {
+  roof.pair_count() == lesson.pair_count and every muddle in lesson.muddles() {
+    if could_be_today(muddle, lesson, clues) { roof.is_matched(muddle) }
+  }
+}
+
+// Over cold tea, if any horns are a sure win, his last hint's can't lose, however the player's lie.
+pub proof fn he_misses_no_sure_win(lesson: Lesson, clues: [Clue], lying: Roof, winner: Roof) {
+  require clues.size >= lesson.trials and lying.pair_count() == lesson.pair_count
+  require is_sure_win(winner, lesson, clues)
+  claim if hints(lesson, clues) returns told {
+    told.last() is some(plainest)
+      and if plainest.for_roof(lying, lesson, clues) returns shown {
+        every muddle in lesson.muddles() {
+          if could_be_today(muddle, lesson, clues) { would_win(shown, lesson, muddle) }
+        }
+      }
+  }
+}
+
+// And he leaves the player's own sure win alone, unless the cloth makes some horns certain.
+pub proof fn he_keeps_a_sure_win(lesson: Lesson, clues: [Clue], lying: Roof) {
+  require clues.size >= lesson.trials and is_sure_win(lying, lesson, clues)
+  require every roof: Roof { not is_certain_win(roof, lesson, clues) }
+  claim if hints(lesson, clues) returns told {
+    told.last() is some(plainest)
+      and if plainest.for_roof(lying, lesson, clues) returns shown {
+        shown.pairs.size == lying.pair_count()
+          and every mat, pair in shown.pairs { pair == lying.pair(mat) }
+      }
+  }
+}
+
+spec fn is_certain_win(roof: Roof, lesson: Lesson, clues: [Clue]) -> Bool {
+  roof.pair_count() == lesson.pair_count and every muddle in lesson.muddles() {
+    if every clue in clues { muddle.rings(clue.pair) == clue.rings } { roof.is_matched(muddle) }
+  }
+}
+
 fn describe_patterns(all: [List<Share>]) -> Text {
   told = all[..min(all.size, patterns_told)].map(pattern => describe_pattern(pattern)).join("; or ")
   if all.size == 1 { return "The last medallion can mean only one thing: {told}." }

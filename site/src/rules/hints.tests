@@ -2,7 +2,7 @@ import random
 import ./by_hand {
   Way, can_be_sure, either_way_round, fitting, gap, sound_at_random, sound_horns, ways_of,
 }
-import ./roof { Roof }
+import ./roof { PairCount, Roof }
 
 fn opening(rings: Int) -> Clue { Clue { pair: Roof(1).pair(0), rings } }
 
@@ -183,9 +183,18 @@ fn check_next_step(hint: Hint, morning: Morning, left: [Muddle]) {
   wins = left.count(muddle => hint.pairs.all(pair => muddle.rings(pair) == 0))
   if is_sure {
     expect hint.words.ends_with("without another trial.") and wins == left.size
+  } else if can_be_sure(Charm.all[..2 * pair_count], unmatched(left, pair_count), []) {
+    expect unmatched(left, pair_count)
+      .all(muddle => hint.pairs.all(pair => muddle.rings(pair) == 0))
+    expect hint.words.contains("no morning begins matched") and hint.words.ends_with("sure to win.")
   } else {
     expect hint.words.ends_with("only a guess.") and wins > 0
   }
+}
+
+fn unmatched(muddles: [Muddle], pair_count: PairCount) -> List<Muddle> {
+  pairs = Roof(pair_count).pairs()
+  muddles.filter(muddle => pairs.any(pair => muddle.rings(pair) > 0))
 }
 
 fn check_hints(morning: Morning, all: [Muddle]) {
@@ -205,4 +214,66 @@ test "all that he says is true, and as much as can be known, however the tea is 
     sound_at_random(edit morning, edit rng)
     check_hints(morning, all)
   }
+}
+
+// Random trials soon rule out the muddles that begin matched. These try to leave one of them in.
+fn cool_tea_beside_a_matched_muddle(lesson: Lesson, all: [Muddle], seed: Int) -> Morning {
+  var morning = Morning(lesson, seed), rng = random.new(seed)
+  matched = all.filter(muddle => morning.roof.is_matched(muddle))
+  rival = matched[rng.below(matched.size)]
+  while morning.trials_left() > 0 {
+    var next = morning
+    for _ in 0..50 {
+      next = morning
+      sound_at_random(edit next, edit rng)
+      if fitting([rival], next.clues).size == 1 { break }
+    }
+
+    morning = next
+  }
+
+  morning
+}
+
+fn follow(edit morning: Morning, hint: Hint) {
+  shown = hint.for_roof(morning.roof, morning.lesson, morning.clues)
+  for pair in shown.pairs { morning.lay_out(pair) }
+}
+
+fn wins_in_all(roof: Roof, muddles: [Muddle]) -> Bool {
+  muddles.all(muddle => roof.pairs().all(pair => muddle.rings(pair) == 0))
+}
+
+test "over cold tea, following his last hint wins whenever a sure win is to be had" {
+  set_time_limit(120s)
+  lesson = each(Lesson.all)
+  (all, charms) = (lesson.muddles(), Charm.all[..2 * lesson.pair_count])
+  var rng = random.new(1), kept = 0
+  for seed in 1..=100 {
+    var morning = cool_tea_beside_a_matched_muddle(lesson, all, seed)
+    left = fitting(all, morning.clues)
+    hint = hints(lesson, morning.clues).last() else panic("he has nothing to say")
+    check_next_step(hint, morning, left)
+
+    // He relies on the promise only if the cloth isn't enough.
+    is_enough = can_be_sure(charms, left, [])
+    counted = if is_enough { left } else { unmatched(left, lesson.pair_count) }
+    if not can_be_sure(charms, counted, []) { continue }
+
+    // One swap away from horns that are sure, there are often others that are.
+    for _ in 0..10 {
+      morning.swap(Kind.all[rng.below(3)], :sun, charms[rng.between(1, charms.size - 1)])
+      before = copy morning.roof
+      follow(edit morning, hint)
+      expect wins_in_all(morning.roof, counted)
+      expect (morning.roof == before) == wins_in_all(before, counted)
+      if morning.roof == before and not is_enough { kept += 1 }
+    }
+
+    morning.greet_sunrise()
+    expect morning.is_won()
+  }
+
+  // In the first lesson, a full cloth is always enough.
+  expect kept >= 10 or lesson == :first
 }
