@@ -28,7 +28,9 @@ Should a row of “Your mornings” give the true number of matching pairs befor
 | The festival | 6 | 8,000 | 14 | 7 |
 | The old horns | 4 | 1,728 | 12 | 5 |
 
-No morning begins with every pair matched, and you may rely on that. The teacher uses it only for his guess over cold tea, and after sunrise to say which horns were sure. What he calls certain, or enough, follows from the cloth and the smith’s measures alone, so that you can check it there. So now and then he suggests a spare trial, and the table counts the matched muddles too.
+No morning begins with every pair matched, and you may rely on that. The teacher uses it only for his last hint over cold tea, and after sunrise to say which horns were sure. What he calls certain, or enough, follows from the cloth and the smith’s measures alone, so that you can check it there. So now and then he suggests a spare trial, and the table counts the matched muddles too.
+
+Over cold tea the cloth may not be enough, though some horns would be a sure win: they’d match in every muddle that fits and doesn’t begin matched. His last hint then gives such horns, or keeps yours if they’re such already, and says that they win because no morning begins matched. He guesses only when no horns are a sure win. If the cloth is enough, he goes by that alone, and keeps only horns that it makes certain.
 
 A morning’s number is its seed, so an address such as `?lesson=festival&morning=12` deals the same puzzle to everyone. The browser keeps your wins, and the last hundred mornings that you played. A loss isn’t kept for good: an older morning begins again with warm tea, even if its lengths were shown. Two tabs on one morning share it. If a tab has missed the other’s move, its next move only brings it up to date.
 
@@ -77,8 +79,10 @@ The rules below are **proved,** of the code in site/src/rules. A *muddle* is one
 
 **The teacher**
 - He rules out just the muddles that don’t fit. A fact that he picks as certain holds in all the rest, and so in the real morning. That his hint tells those facts, and that he finds one whenever he could, are only tested.
-- Once the tea is cold, his last hint has a pair for every mat, and they stand a chance: they all match in some muddle that fits and doesn’t begin matched. It needn’t be the likeliest. That no two of those pairs need the same section is only tested.
-- If every mat’s pair is certain to agree, a hint that points at horns points at those. Otherwise it doesn’t depend on how the horns lie.
+- Once the tea is cold, his last hint has a pair for every mat, and they stand a chance: they all match in some muddle that fits and doesn’t begin matched. It needn’t be the likeliest.
+- If the tea is cold and any horns are a sure win, so are his last hint’s, however yours lie. If yours are a sure win and the cloth makes no horns certain, they’re the ones that he gives.
+- If every mat’s pair is certain to agree, a hint that points at horns points at those. Apart from that and a sure win over cold tea, it doesn’t depend on how the horns lie.
+- In those three rules, that no two of his pairs need the same section is only tested, and so is laying them all out to win.
 - When he’s asked, he lists just the answers that some muddle that fits would give, smallest first. The real answer is always among them. If there’s only one, he gives a reason.
 - A reason’s medallions, with the measures, make its answer certain. No fewer would, and no set of as many comes earlier.
 
@@ -96,8 +100,8 @@ The **compiler** guards against these slips:
 - His answer and its reason depend only on the lesson, the cloth and the question. Before sunrise, a row’s count depends only on the lesson, the horns and the cloth.
 
 These are **only tested:**
-- Each morning can be reasoned out before the tea cools. One test plays all 9,952 muddles as real mornings: it takes the plainest hint, lays its horns out, sounds them, and wins at sunrise. That’s where the table’s last column comes from. Someone who spends trials badly can still run out, and he then says that he’s guessing.
-- What the teacher says. Random mornings of each lesson are played until the tea is cold, and after each trial his words are read back and compared with a plain search of the muddles. That covers the ways that the rings could have been made, what’s certain, and whether you know enough.
+- Each morning can be reasoned out before the tea cools. One test plays all 9,952 muddles as real mornings: it takes the plainest hint, lays its horns out, sounds them, and wins at sunrise. That’s where the table’s last column comes from. Someone who spends trials badly can still run out, and he then says so if he’s guessing.
+- What the teacher says. Random mornings of each lesson are played until the tea is cold, and after each trial his words are read back and compared with a plain search of the muddles. That covers the ways that the rings could have been made, what’s certain, and whether you know enough. A hundred more cold cloths of each lesson are drawn so that a muddle that begins matched often still fits. On those he must say rightly whether it’s enough, a sure win or a guess, and following him from many arrangements must give a sure win whenever there is one.
 - The ways that he gives for a reason’s medallions, the counts of muddles in looking back, when the cloth first held enough, and that he finds certain horns after a loss whenever there are any. These are compared with plain searches, on random mornings of each lesson.
 - Stepping back and forward gives the same words, reaches only the hints that he has given, and leaves the horns, the cloth and the tea alone.
 - The page gives nothing away before sunrise. Two tabs make the same moves in muddles that give the same clues: either long and short are reversed, or the same horns would win in one and lose in the other. Their words and labels are compared after each step, and the reversal is tried in each lesson. Their drawings are compared at a few moments of “Two pairs”, by a list of attributes.

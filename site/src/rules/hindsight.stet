@@ -1,7 +1,7 @@
 // What can be said of a morning once it's over.
 import ./horns { Muddle }
 import ./morning { Morning }
-import ./reasoning { possible, sure_roof }
+import ./reasoning { possible, promised, sure_roof }
 import ./roof { Roof }
 
 // What it takes to know that an arrangement wins: the cloth alone, the cloth and the promise that
@@ -67,14 +67,6 @@ pub fn look_back(morning: Morning) -> Hindsight? {
 
   winner = if morning.is_won() { morning.roof } else { surest_winner(start, left, measured) }
   Hindsight { counts, enough_after, winner, grounds: grounds_for(winner, start, left) }
-}
-
-fn promised(start: Roof, left: [Muddle]) -> List<Muddle> {
-  claim every muddle: Muddle {
-    result.has(muddle) == (left.has(muddle) and not start.is_matched(muddle))
-  }
-
-  left.filter(muddle => not start.is_matched(muddle))
 }
 
 fn surest_winner(start: Roof, left: [Muddle], today: Muddle) -> Roof {

@@ -4,13 +4,19 @@ import ./horns { Charm, Kind, Muddle, Pair }
 import ./insights { Fact, Share, facts, is_true_of, patterns }
 import ./lessons { Lesson }
 import ./morning { Clue, Morning }
-import ./reasoning { advise, possible }
+import ./reasoning { advise, possible, promised, sure_roof }
 import ./roof { Roof, can_build }
 
 const patterns_told = 3
 
-// `facts` has any that he goes on to tell, and `pairs` any horns that he points at.
-pub data Hint { words: Text, facts: List<Fact> = [], pairs: List<Pair> = [] }
+// `facts` has any that he goes on to tell, and `pairs` any horns that he points at. `needs_promise`
+// says that those are sure to win, but only because no morning begins matched.
+pub data Hint {
+  words: Text,
+  facts: List<Fact> = [],
+  pairs: List<Pair> = [],
+  needs_promise: Bool = false,
+}
 
 // A real morning with these clues could have this muddle.
 spec fn could_be_today(muddle: Muddle, lesson: Lesson, clues: [Clue]) -> Bool {
@@ -36,6 +42,19 @@ pub fn hints(lesson: Lesson, clues: [Clue]) -> List<Hint> {
     }
   }
 
+  // If any horns are a sure win, his are, by the cloth or else by the promise.
+  claim if clues.size >= lesson.trials and any roof: Roof { is_sure_win(roof, lesson, clues) } {
+    result.last() is some(plainest)
+      and plainest.pairs.size == lesson.pair_count
+      and (plainest.needs_promise or any roof: Roof { is_certain_win(roof, lesson, clues) })
+      and every muddle in lesson.muddles() {
+        if could_be_today(muddle, lesson, clues) { would_win(plainest, lesson, muddle) }
+      }
+  }
+
+  // Over warm tea he'd sooner ask for a spare trial.
+  claim every hint in result { not hint.needs_promise or clues.size >= lesson.trials }
+
   muddles = possible(lesson.muddles(), clues)
   latest = clues.last() else return [
     Hint {
@@ -54,13 +73,18 @@ pub fn hints(lesson: Lesson, clues: [Clue]) -> List<Hint> {
   found
 }
 
-// His hints don't depend on how the horns lie, except that he won't disturb a certain win.
+// His hints don't depend on how the horns lie, except that he won't disturb a win that's as sure as
+// his own.
 pub fn Hint.for_roof(self, roof: Roof, lesson: Lesson, clues: [Clue]) -> Hint {
   spec is_certain = every muddle in lesson.muddles() {
     if every clue in clues { muddle.rings(clue.pair) == clue.rings } { roof.is_matched(muddle) }
   }
 
-  claim if is_certain and not @pairs.is_empty() {
+  spec is_sure = every muddle in lesson.muddles() {
+    if could_be_today(muddle, lesson, clues) { roof.is_matched(muddle) }
+  }
+
+  claim if (is_certain or (is_sure and @needs_promise)) and not @pairs.is_empty() {
     result.pairs.size == roof.pair_count()
       and every mat, pair in result.pairs { pair == roof.pair(mat) }
   } else {
@@ -68,7 +92,9 @@ pub fn Hint.for_roof(self, roof: Roof, lesson: Lesson, clues: [Clue]) -> Hint {
   }
 
   if @pairs.is_empty() { return self }
-  always_wins = possible(lesson.muddles(), clues).all(muddle => roof.is_matched(muddle))
+  var left = possible(lesson.muddles(), clues)
+  if @needs_promise { left = promised(Roof(lesson.pair_count), left) }
+  always_wins = left.all(muddle => roof.is_matched(muddle))
   if always_wins { Hint { ..self, pairs: roof.pairs() } } else { self }
 }
 
@@ -170,12 +196,29 @@ pub fn describe_fact(fact: Fact) -> Text {
   "The {fact.first.name} and {fact.second.name} {fact.kind.plural} are {gap}."
 }
 
+spec fn wins_unless_matched(roof: Roof, lesson: Lesson, muddles: [Muddle]) -> Bool {
+  roof.pair_count() == lesson.pair_count and every muddle in muddles {
+    Roof(lesson.pair_count).is_matched(muddle) or roof.is_matched(muddle)
+  }
+}
+
 fn next_step(lesson: Lesson, muddles: [Muddle], is_warm: Bool) -> Hint {
   spec as_found = Roof(lesson.pair_count)
   claim if not is_warm and any muddle in muddles { not as_found.is_matched(muddle) } {
     any muddle in muddles {
       not as_found.is_matched(muddle) and would_win(result, lesson, muddle)
     }
+  }
+
+  claim if not is_warm and any roof: Roof { wins_unless_matched(roof, lesson, muddles) } {
+    result.pairs.size == lesson.pair_count
+      and (result.needs_promise or any roof: Roof {
+        roof.pair_count() == lesson.pair_count
+          and every muddle in muddles { roof.is_matched(muddle) }
+      })
+      and every muddle in muddles {
+        as_found.is_matched(muddle) or would_win(result, lesson, muddle)
+      }
   }
 
   match advise(lesson, muddles) {
@@ -187,16 +230,26 @@ fn next_step(lesson: Lesson, muddles: [Muddle], is_warm: Bool) -> Hint {
       words: "Try {pair.name()}. Those two would tell us a good deal.",
       pairs: [pair],
     }
-    :sound(_) => {
-      // No morning begins with its pairs matched, so it's no use supposing that this one did.
-      start = Roof(lesson.pair_count)
-      supposed = muddles.first_where(muddle => not start.is_matched(muddle))
-        else panic("today’s muddle fits the clues")
-      :finish(roof) = advise(lesson, [supposed]) else panic("one muddle leaves no doubt")
-      Hint {
-        words: "The cloth leaves room for doubt. I can show you a way that fits it, but that’s only a guess.",
-        pairs: roof.pairs(),
-      }
+    :sound(_) => best_chance(lesson, muddles)
+  }
+}
+
+// No morning begins with its pairs matched, so it's no use supposing that this one did.
+fn best_chance(lesson: Lesson, muddles: [Muddle]) -> Hint {
+  start = Roof(lesson.pair_count)
+  left = promised(start, muddles)
+  supposed = left.first() else panic("today’s muddle fits the clues")
+  if sure_roof(start, left) is some(sure) {
+    return Hint {
+      words: "The cloth alone leaves room for doubt. But no morning begins matched, so I can show you a way that’s sure to win.",
+      pairs: sure.pairs(),
+      needs_promise: true,
     }
+  }
+
+  :finish(roof) = advise(lesson, [supposed]) else panic("one muddle leaves no doubt")
+  Hint {
+    words: "The cloth leaves room for doubt. I can show you a way that fits it, but that’s only a guess.",
+    pairs: roof.pairs(),
   }
 }

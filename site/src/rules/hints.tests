@@ -57,7 +57,7 @@ test "he asks for a spare trial, rather than rely on no morning beginning matche
     == "Try sun-sun-sun with moon-moon-moon. Those two would tell us a good deal."
 }
 
-test "he never guesses the horns as they were found, which always lose" {
+test "he never offers the horns as they were found, which always lose" {
   var morning = Morning(:twins, 2)
   for (upper, lower) in [
     ("moon-leaf-drop", "sun-moon-leaf"),
@@ -72,9 +72,9 @@ test "he never guesses the horns as they were found, which always lose" {
     sound_horns(edit morning, upper, lower)
   }
 
-  guess = hints(:twins, morning.clues).last() else panic("he has nothing to say")
-  expect guess.words.ends_with("only a guess.")
-  expect not guess.pairs.all(pair => Roof(2).has(pair))
+  hint = hints(:twins, morning.clues).last() else panic("he has nothing to say")
+  expect hint.words.ends_with("sure to win.")
+  expect not hint.pairs.all(pair => Roof(2).has(pair))
 }
 
 test "the plainest hint names the horns that it points at" {
@@ -188,7 +188,9 @@ fn check_next_step(hint: Hint, morning: Morning, left: [Muddle]) {
       .all(muddle => hint.pairs.all(pair => muddle.rings(pair) == 0))
     expect hint.words.contains("no morning begins matched") and hint.words.ends_with("sure to win.")
   } else {
-    expect hint.words.ends_with("only a guess.") and wins > 0
+    expect hint.words.ends_with("only a guess.")
+    expect unmatched(left, pair_count)
+      .any(muddle => hint.pairs.all(pair => muddle.rings(pair) == 0))
   }
 }
 

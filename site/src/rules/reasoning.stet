@@ -21,6 +21,15 @@ pub fn possible(muddles: [Muddle], clues: [Clue]) -> List<Muddle> {
   muddles.filter(muddle => clues.all(clue => muddle.rings(clue.pair) == clue.rings))
 }
 
+// Those that also keep the promise that no morning begins matched.
+pub fn promised(start: Roof, left: [Muddle]) -> List<Muddle> {
+  claim every muddle: Muddle {
+    result.has(muddle) == (left.has(muddle) and not start.is_matched(muddle))
+  }
+
+  left.filter(muddle => not start.is_matched(muddle))
+}
+
 // This ignores how the horns lie now, so the advice holds still while it's being followed.
 pub fn advise(lesson: Lesson, muddles: [Muddle]) -> Advice {
   // The advice to finish is never a guess.
