@@ -198,3 +198,24 @@ test "on a phone the steps fit, and stay under the finger" {
     expect not tab.overflows_horizontally(css("html"))
   }
 }
+
+fn mats(tab: BrowserTab) -> List<Text> {
+  List.filled_by(tab.count(css(".mat")), mat => charms_on(tab, mat + 1))
+}
+
+test "a double click on “Tell me more” leaves the horns alone, and a later click lays them out" {
+  set_time_limit(120s)
+  tab = open_muted("/?lesson=festival&morning=1")
+  for pair in 1..=3 { sound(tab, pair) }
+  expect tab.texts(css(".panel .count")) == ["3 rings", "3 rings", "still"]
+  swap(tab, "mouth", "sun", "leaf")
+  before = mats(tab)
+  tab.click("Ask for a hint")
+  wait(1s)
+  tab.double_click("Tell me more")
+  expect said(tab).starts_with("“Try sun-sun-sun with star-peak-star.")
+  expect mats(tab) == before
+  wait(1s)
+  tab.click("Lay them out")
+  expect mats(tab).has("sun sun sun star peak star")
+}
