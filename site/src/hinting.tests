@@ -219,3 +219,43 @@ test "a double click on “Tell me more” leaves the horns alone, and a later c
   tab.click("Lay them out")
   expect mats(tab).has("sun sun sun star peak star")
 }
+
+const hint_button = css(".answers > button:first-child")
+
+// Presses where the hint button is now, once and then after each gap, whatever has come there.
+fn press_on_the_spot(tab: BrowserTab, by_finger: Bool, gaps: [Duration]) {
+  tab.hover(hint_button)
+  box = tab.bounding_box(hint_button)
+  for gap in [1s] + gaps {
+    wait(gap)
+    page = tab.bounding_box(css("main"))
+    (x, y) = (box.x + box.width / 2.0 - page.x, box.y + box.height / 2.0 - page.y)
+    if by_finger {
+      tab.finger_down(css("main"), x, y)
+      tab.finger_up()
+    } else {
+      tab.point_at(css("main"), x, y)
+      tab.pointer_down()
+      tab.pointer_up()
+    }
+  }
+}
+
+test "however the hint button is pressed, and whatever it says, it does what one key would" {
+  set_time_limit(300s)
+  (width, by_finger) = each((1280, false), (1280, true), (390, true))
+  gaps: List<Duration> = each([], [50ms], [400ms])
+  (tab, typist) = (open_twins(), open_twins(browser: "typist"))
+  for player in [tab, typist] {
+    player.resize(width, 800)
+    sound(player, 1)
+  }
+
+  for label in ["Ask for a hint", "Tell me more", "Tell me more", "Lay them out"] {
+    press_on_the_spot(tab, by_finger, gaps)
+    typist.press_in(label, "enter")
+    expect tab.screen() == typist.screen()
+  }
+
+  expect said(tab).ends_with("The horns lie ready.")
+}
