@@ -15,7 +15,7 @@ Should a row of “Your mornings” give the true number of matching pairs befor
 - **Sound a pair.** The tea shows one ring for each finger’s width between the two lengths, and the trial is stamped into the sky. Each new trial cools the tea. Thinking doesn’t.
 - **Swap two sections** of one kind, by picking both or by dragging. The smith’s measures say which lengths there are, but not which section has which. Press a medallion to lay its horns out again.
 - **Chalk a guess** by pressing a “?”. Once its six sections are chalked, a medallion shows whether they fit it.
-- **Ask for a hint,** which is free. The teacher says how the last rings could have been made, then what’s certain, and then what to do next. He knows only what you do. From his second hint on, two arrows step back and forward through those that he has given. A trial begins the hints again, and so does a reload. Whenever every mat’s pair is certain to agree, his last hint keeps those horns.
+- **Ask for a hint,** which is free. The teacher says how the last rings could have been made, then what’s certain, and then what to do next. He knows only what you do. From his second hint on, two arrows step back and forward through those that he has given. A trial begins the hints again, and so does a reload. Whenever every mat’s pair is certain to agree, his last hint keeps those horns. A double click or tap on the hint button is one press: a click or tap is ignored if it comes less than half a second after the one before it on that button. A key always counts.
 - **Ask him** about two sections of one kind, or about the pair on a mat, or press “Why?” beside a fact that he calls certain. That’s free too, over warm tea or cold.
 - **Greet the sunrise** when you’re ready, even if the tea is cold. That ends the morning, and shows the true lengths.
 - **Look back** through the medallions, whether you won or lost.
@@ -104,6 +104,7 @@ These are **only tested:**
 - What the teacher says. Random mornings of each lesson are played until the tea is cold, and after each trial his words are read back and compared with a plain search of the muddles. That covers the ways that the rings could have been made, what’s certain, and whether you know enough. A hundred more cold cloths of each lesson are drawn so that a muddle that begins matched often still fits. On those he must say rightly whether it’s enough, a sure win or a guess, and following him from many arrangements must give a sure win whenever there is one.
 - The ways that he gives for a reason’s medallions, the counts of muddles in looking back, when the cloth first held enough, and that he finds certain horns after a loss whenever there are any. These are compared with plain searches, on random mornings of each lesson.
 - Stepping back and forward gives the same words, reaches only the hints that he has given, and leaves the horns, the cloth and the tea alone.
+- A double click or tap on the hint button leaves the page as one key would, whatever the button says.
 - The page gives nothing away before sunrise. Two tabs make the same moves in muddles that give the same clues: either long and short are reversed, or the same horns would win in one and lose in the other. Their words and labels are compared after each step, and the reversal is tried in each lesson. Their drawings are compared at a few moments of “Two pairs”, by a list of attributes.
 - The lists have every muddle, and a seed goes on dealing the same one.
 - Saved text that can’t be read costs just the morning or the win that it’s in, and brings the warning. A diary that isn’t damaged opens whole, without one. One character is lost, changed or added at every place of a diary, to see that no other win goes, and that nothing does if it’s between the records.

@@ -1,7 +1,7 @@
 import test_tabs { BrowserTab, css, wait }
 import ./helpers {
-  ask_about, ask_about_pair, lay_horns, lay_winning_twins, make_four_trials, open_full_festival,
-  open_muted, open_twins, reply, risk_sunrise, said, sound, swap,
+  ask_about, ask_about_pair, click_hint, lay_horns, lay_winning_twins, make_four_trials,
+  open_full_festival, open_muted, open_twins, reply, risk_sunrise, said, sound, swap,
 }
 
 with test_tabs
@@ -122,8 +122,8 @@ test "he answers from the cloth, whatever is chalked" {
 test "a certain fact's Why gives its reason, and closing that returns to the hint" {
   tab = open_twins()
   make_four_trials(tab)
-  tab.click("Ask for a hint")
-  tab.click("Tell me more")
+  click_hint(tab, "Ask for a hint")
+  click_hint(tab, "Tell me more")
   hint = said(tab)
   expect hint.contains("The sun and leaf middles are the same length. Why?")
   expect tab.count(css(".why")) == 3

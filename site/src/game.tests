@@ -1,7 +1,7 @@
 // Two players make the same moves in mornings that have different muddles but give the same clues.
 // Until sunrise, nothing but the morning's number may tell their pages apart.
 import test_tabs { BrowserTab, css, wait }
-import ./helpers { ask_about, ask_about_pair, match_twins, open_muted, swap }
+import ./helpers { ask_about, ask_about_pair, click_hint, match_twins, open_muted, swap }
 import ./rules/horns { Kind }
 import ./rules/lessons { Lesson }
 import ./rules/roof { Roof }
@@ -60,8 +60,8 @@ fn Players.sound(self, pair: Int) {
 }
 
 fn Players.hear_every_hint(self) {
-  @both(tab => tab.click("Ask for a hint"))
-  while @tabs[0].is_visible("Tell me more") { @both(tab => tab.click("Tell me more")) }
+  @both(tab => click_hint(tab, "Ask for a hint"))
+  while @tabs[0].is_visible("Tell me more") { @both(tab => click_hint(tab, "Tell me more")) }
 }
 
 fn Players.ask(self, kind: Kind) {

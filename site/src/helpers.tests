@@ -55,6 +55,12 @@ pub fn match_twins(tab: BrowserTab) {
   swap(tab, "middle", "sun", "drop")
 }
 
+// Without the pause, two of these would be a double click.
+pub fn click_hint(tab: BrowserTab, label: Str) {
+  wait(500ms)
+  tab.click(label)
+}
+
 pub fn said(tab: BrowserTab) -> Text { tab.texts(css(".words p")).join(" ") }
 
 // Swaps sections until the mats begin with these horns, such as "sun-moon-leaf".

@@ -1,7 +1,7 @@
 import test_tabs { BrowserTab, css, wait }
 import ./helpers {
-  charms_on, lay_winning_twins, make_four_trials, open_muted, open_twins, risk_sunrise, said, sound,
-  swap,
+  charms_on, click_hint, lay_winning_twins, make_four_trials, open_muted, open_twins, risk_sunrise,
+  said, sound, swap,
 }
 
 with test_tabs
@@ -9,13 +9,13 @@ with test_tabs
 test "hints come one at a time, stay through a swap, cost no tea, and go at the next trial" {
   tab = open_twins()
   sound(tab, 1)
-  tab.click("Ask for a hint")
+  click_hint(tab, "Ask for a hint")
   expect said(tab).contains("3 from the bells, plus 2 from the middles")
-  tab.click("Tell me more")
+  click_hint(tab, "Tell me more")
   swap(tab, "bell", "sun", "leaf")
   expect said(tab).contains("The sun and moon mouths are the same length.")
   expect tab.count(css(".pointed")) == 0
-  tab.click("Tell me more")
+  click_hint(tab, "Tell me more")
   expect tab.count(css(".pointed")) == 6
   expect tab.texts(css(".warmth")) == ["Warm for 7 trials"]
   sound(tab, 1)
@@ -23,9 +23,9 @@ test "hints come one at a time, stay through a swap, cost no tea, and go at the 
 }
 
 fn take_plainest_hint(tab: BrowserTab) {
-  tab.click("Ask for a hint")
-  while tab.is_visible("Tell me more") { tab.click("Tell me more") }
-  if tab.is_enabled("Lay them out") { tab.click("Lay them out") }
+  click_hint(tab, "Ask for a hint")
+  while tab.is_visible("Tell me more") { click_hint(tab, "Tell me more") }
+  if tab.is_enabled("Lay them out") { click_hint(tab, "Lay them out") }
   expect said(tab).ends_with("The horns lie ready.")
 }
 
@@ -51,9 +51,9 @@ test "his last hint keeps horns that are certain to match, whenever they were la
   make_four_trials(tab)
   buttons = ["Ask for a hint", "Tell me more", "Tell me more"]
   heard_before = each(0..=3)
-  for button in buttons[..heard_before] { tab.click(button) }
+  for button in buttons[..heard_before] { click_hint(tab, button) }
   lay_winning_twins(tab)
-  for button in buttons[heard_before..] { tab.click(button) }
+  for button in buttons[heard_before..] { click_hint(tab, button) }
   expect said(tab).ends_with("without another trial.” The horns lie ready.")
   tab.press_in("Lay them out", "enter")
   expect charms_on(tab, 1) == "sun sun sun moon leaf drop"
@@ -61,7 +61,7 @@ test "his last hint keeps horns that are certain to match, whenever they were la
 
   // Once they're spoiled, he goes back to horns of his own.
   swap(tab, "bell", "sun", "moon")
-  tab.click("Lay them out")
+  click_hint(tab, "Lay them out")
   expect said(tab).ends_with("The horns lie ready.")
   expect charms_on(tab, 2) == "leaf moon leaf drop drop moon"
 }
@@ -165,9 +165,9 @@ test "the player can step back through his hints and forward again, after laying
 test "the steps reach just the hints that he has given since the last trial" {
   tab = open_twins()
   sound(tab, 1)
-  tab.click("Ask for a hint")
+  click_hint(tab, "Ask for a hint")
   expect not tab.is_visible("Earlier hint")
-  tab.click("Tell me more")
+  click_hint(tab, "Tell me more")
   second = said(tab)
   tab.press_in("Later hint", "enter")
   expect said(tab) == second and tab.is_visible("Hint 2")
@@ -175,12 +175,12 @@ test "the steps reach just the hints that he has given since the last trial" {
   // Asking for more goes on from the hint that's on show.
   tab.click("Earlier hint")
   expect tab.is_visible("Hint 1")
-  tab.click("Tell me more")
+  click_hint(tab, "Tell me more")
   expect said(tab) == second
 
   tab.click("Earlier hint")
   sound(tab, 2)
-  tab.click("Ask for a hint")
+  click_hint(tab, "Ask for a hint")
   expect said(tab).contains("3 from the bells, less 2 from the middles")
   expect not tab.is_visible("Earlier hint") and not tab.is_visible("Later hint")
 }
@@ -257,5 +257,21 @@ test "however the hint button is pressed, and whatever it says, it does what one
     expect tab.screen() == typist.screen()
   }
 
+  expect said(tab).ends_with("The horns lie ready.")
+}
+
+test "a click counts after a pause of half a second, and a key always does" {
+  tab = open_twins()
+  sound(tab, 1)
+  for pause in [0ms, 450ms, 450ms] {
+    wait(pause)
+    tab.click(hint_button)
+    expect said(tab).starts_with("“The last medallion")
+  }
+
+  wait(500ms)
+  tab.click(hint_button)
+  expect tab.is_visible("Hint 2")
+  for key in ["enter", "space"] { tab.press_in(hint_button, key) }
   expect said(tab).ends_with("The horns lie ready.")
 }

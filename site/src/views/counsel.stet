@@ -76,17 +76,29 @@ view Why(fact: Fact) {
   </button>
 }
 
+const double_press_ms = 500.0
+
 // This stays one button as its job changes, so that it keeps the keyboard's focus.
 view HintButton() {
+  var last_click_ms: F64? = none
   live is_last = hinting.shown is not none and not hinting.has_more
   live is_dimmed = game.stance != :resting or hinting.is_followed
 
-  fn press() {
-    if @is_dimmed { return }
+  // This goes by the clock, so as not to rely on a browser's counting taps as it does clicks.
+  fn is_second_half(event: PointerEvent) -> Bool {
+    is_by_key = event.click_count == 0
+    if is_by_key { return false }
+    earlier = @last_click_ms
+    @last_click_ms = event.time_stamp
+    earlier is some(time) and event.time_stamp - time < double_press_ms
+  }
+
+  fn press(event: PointerEvent) {
+    if is_second_half(event) or @is_dimmed { return }
     if @is_last { hinting.follow() } else { hinting.ask() }
   }
 
-  <button aria-disabled={@is_dimmed} on.click={press()}>
+  <button aria-disabled={@is_dimmed} on.click={press(event)}>
     <Icon name={icons.message_circle}/>
     if @is_last {
       "Lay them out"

@@ -1,5 +1,7 @@
 import test_tabs { css, wait }
-import ../helpers { match_twins, open_muted, open_twins, risk_sunrise, said, sound, swap }
+import ../helpers {
+  click_hint, match_twins, open_muted, open_twins, risk_sunrise, said, sound, swap,
+}
 import ../rules/lessons { Lesson }
 import ../rules/roof { Roof }
 
@@ -115,9 +117,9 @@ test "a dimmed button does nothing" {
   expect tab.is_disabled("Ask for a hint")
 
   wait(3s)
-  tab.click("Ask for a hint")
-  while tab.is_visible("Tell me more") { tab.click("Tell me more") }
-  tab.click("Lay them out")
+  click_hint(tab, "Ask for a hint")
+  while tab.is_visible("Tell me more") { click_hint(tab, "Tell me more") }
+  click_hint(tab, "Lay them out")
   saved = tab.stored(:local, "diary")
   tab.press_in("Lay them out", "enter")
   expect tab.stored(:local, "diary") == saved
