@@ -9,11 +9,12 @@ import json
 import os
 import pathlib
 import queue
-import shutil
 import signal
 import subprocess
 import tempfile
 import threading
+
+from chromium import find_chromium, flags
 
 site = pathlib.Path(os.environ["SITE"])
 reports = queue.Queue()
@@ -48,21 +49,10 @@ class Handler(http.server.SimpleHTTPRequestHandler):
         pass
 
 
-def find_chromium():
-    names = [os.environ.get("CHROME"), os.environ.get("CHROME_PATH")]
-    names += ["chromium", "chromium-browser", "chrome-headless-shell", "google-chrome"]
-    for name in names:
-        if name and shutil.which(name):
-            return name
-    raise SystemExit("This needs Chromium, as the page tests do.")
-
-
 def listen():
     server = http.server.ThreadingHTTPServer(("127.0.0.1", 0), Handler)
     threading.Thread(target=server.serve_forever, daemon=True).start()
     with tempfile.TemporaryDirectory(ignore_cleanup_errors=True) as profile:
-        # Chromium's sandbox doesn't work in a container, and this opens only the project's page.
-        flags = ["--headless", "--no-sandbox", "--disable-background-networking"]
         address = f"http://127.0.0.1:{server.server_port}/?lesson=first&morning=1"
         browser = subprocess.Popen(
             [find_chromium(), *flags, f"--user-data-dir={profile}", address],

@@ -1,0 +1,68 @@
+#!/usr/bin/env python3
+"""Checks that the charms are plain to see in light and dark high-contrast themes.
+
+A page test can't force the colors, so this plays a morning of the built site in Chromium, and
+compares pictures of it with its charms and without them.
+"""
+import http.server
+import os
+import pathlib
+import threading
+
+from chromium import open_tab
+
+all_charms = {"sun", "moon", "leaf", "drop", "star", "peak"}
+faults = []
+
+
+class Handler(http.server.SimpleHTTPRequestHandler):
+    def __init__(self, *arguments):
+        super().__init__(*arguments, directory=os.environ["SITE"])
+
+    def log_message(self, *arguments):
+        pass
+
+
+def open_festival(tab, port, theme):
+    media = {"forced-colors": "active", "prefers-color-scheme": theme, "prefers-reduced-motion": "reduce"}
+    tab.send("Emulation.setEmulatedMedia", features=[{"name": k, "value": v} for k, v in media.items()])
+    tab.send("Emulation.setDeviceMetricsOverride", width=1280, height=1200, deviceScaleFactor=2, mobile=False)
+    tab.send("Page.enable")
+    tab.send("Page.addScriptToEvaluateOnNewDocument", source=pathlib.Path("test/eye.js").read_text())
+    tab.send("Page.navigate", url=f"http://127.0.0.1:{port}/?lesson=festival&morning=1")
+    while tab.receive().get("method") != "Page.loadEventFired":
+        pass
+
+
+def look(tab, when, place, expected=all_charms):
+    tab.call("find", place)
+    pictures = []
+    for is_shown in [False, True]:
+        tab.call("showCharms", place, is_shown)
+        pictures.append(tab.send("Page.captureScreenshot")["data"])
+    measured = tab.call("measureCharms", place, pictures[1], pictures[0])
+    assert {charm for charm, _ in measured} == expected, (when, place, measured)
+    faint = {charm: round(contrast, 1) for charm, contrast in measured if contrast < 3}
+    print(f"{when}, {place}: {len(measured)} charms, and the least contrast is {min(c for _, c in measured):.1f}")
+    if faint:
+        faults.append(f"{when}, {place}: {faint}")
+
+
+def play(tab, theme):
+    for pair in [1, 2, 3]:
+        tab.call("press", f".mat:nth-child({pair}) .primary")
+        tab.call("find", f".cloth > :nth-child({pair}) .panel")
+    look(tab, theme, ".cloth")
+    tab.call("press", "#ask-pair-0")
+    look(tab, theme, ".reply", {"sun", "moon"})
+    tab.call("press", "#ask-sections")
+    look(tab, theme, "dialog")
+
+
+server = http.server.ThreadingHTTPServer(("127.0.0.1", 0), Handler)
+threading.Thread(target=server.serve_forever, daemon=True).start()
+for theme in ["light", "dark"]:
+    with open_tab() as tab:
+        open_festival(tab, server.server_port, theme)
+        play(tab, theme)
+assert not faults, "These charms are too faint:\n" + "\n".join(faults)
