@@ -11,8 +11,15 @@ async function press(selector) {
   (await find(`${selector}:not([aria-disabled=true])`)).click();
 }
 
+// Charms are known by their shapes on the mats, so they're found whichever view draws them.
+function nameOf(path) {
+  const onMats = [...document.querySelectorAll(".piece .tag + path")];
+  const same = onMats.find((other) => other.getAttribute("d") === path.getAttribute("d"));
+  return same?.closest(".piece").ariaLabel.split(" ")[0];
+}
+
 function charms(place) {
-  return [...document.querySelectorAll(`${place} .charm path`)];
+  return [...document.querySelectorAll(`${place} path`)].filter(nameOf);
 }
 
 function showCharms(place, isShown) {
@@ -50,6 +57,6 @@ async function measureCharms(place, withCharms, withoutCharms) {
       const { x, y } = point.matrixTransform(charm.getScreenCTM());
       return Math.max(...near.flatMap((dx) => near.map((dy) => contrast(x + dx, y + dy) || 1)));
     });
-    return [charm.parentNode.getAttribute("aria-label"), edge.sort((a, b) => a - b)[5]];
+    return [nameOf(charm), edge.sort((a, b) => a - b)[5]];
   });
 }

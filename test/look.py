@@ -34,29 +34,39 @@ def open_festival(tab, port, theme):
         pass
 
 
-def look(tab, when, place, expected=all_charms):
-    tab.call("find", place)
+def look(tab, when, place):
     pictures = []
     for is_shown in [False, True]:
         tab.call("showCharms", place, is_shown)
         pictures.append(tab.send("Page.captureScreenshot")["data"])
     measured = tab.call("measureCharms", place, pictures[1], pictures[0])
-    assert {charm for charm, _ in measured} == expected, (when, place, measured)
+    assert {charm for charm, _ in measured} == all_charms, (when, measured)
     faint = {charm: round(contrast, 1) for charm, contrast in measured if contrast < 3}
-    print(f"{when}, {place}: {len(measured)} charms, and the least contrast is {min(c for _, c in measured):.1f}")
+    print(f"{when}: {len(measured)} charms, and the least contrast is {min(c for _, c in measured):.1f}")
     if faint:
-        faults.append(f"{when}, {place}: {faint}")
+        faults.append(f"{when}: {faint}")
 
 
 def play(tab, theme):
     for pair in [1, 2, 3]:
         tab.call("press", f".mat:nth-child({pair}) .primary")
         tab.call("find", f".cloth > :nth-child({pair}) .panel")
-    look(tab, theme, ".cloth")
+    tab.call("press", ".mark")
+    tab.call("press", "[aria-label='moon bell']")
     tab.call("press", "#ask-pair-0")
-    look(tab, theme, ".reply", {"sun", "moon"})
+    tab.call("find", ".reply .charm")
+    look(tab, f"{theme}, with chalk, a section in hand and his reason", "main")
+
     tab.call("press", "#ask-sections")
-    look(tab, theme, "dialog")
+    tab.call("press", "[aria-label='The moon mouth']")
+    tab.call("find", "dialog [aria-pressed=true]")
+    look(tab, f"{theme}, asking about sections", "dialog")
+    tab.call("press", "dialog .ghost")
+
+    tab.call("press", ".answers > :last-child:is(button)")
+    tab.call("press", "dialog .primary")
+    tab.call("find", ".look-back .winner")
+    look(tab, f"{theme}, looking back", "main")
 
 
 server = http.server.ThreadingHTTPServer(("127.0.0.1", 0), Handler)
