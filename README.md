@@ -110,7 +110,8 @@ These are **only tested:**
 - Saved text that can’t be read costs just the morning or the win that it’s in, and brings the warning. A diary that isn’t damaged opens whole, without one. One character is lost, changed or added at every place of a diary, to see that no other win goes, and that nothing does if it’s between the records.
 - Chalk, saving in the browser, replaying a saved move as the right one, and playing in two tabs at once.
 - That a row opens its own morning as it was left, that the other rows keep their order, and that what’s saved is the same afterward. Tests also use the list by keyboard and by touch, read its names as a screen reader would, and fit a hundred rows on a phone’s screen. Its rows are compared for the two tabs whose horns would win in one and lose in the other.
-- All that’s drawn and said. Page tests read back the rings in the bowl and the medallions, the charms, the totals and the smile. Colors and focus rings were checked only by eye.
+- All that’s drawn and said. Page tests read back the rings in the bowl and the medallions, the charms, the totals and the smile. Apart from the next line, colors and focus rings were checked only by eye.
+- In light and dark high-contrast themes, each charm or its outline has a contrast of at least 3 to 1 with what’s behind it. test/look.py measures pictures of the built page in Chromium’s two such themes: the cloth, the horns, a reason, “Ask about sections” and looking back.
 - The horns’ two notes are 0.9 Hz apart for each ring, and in unison when the tea is still. test/listen.py records the built page in Chromium, and measures the pitches. Nothing checks their tone.
 
 His speed was **measured by hand.** The hardest question that a search of full festival cloths could find took 0.26 s in Chromium, on a machine that’s faster than most phones. There the chooser opened in 0.08 s with a hundred finished festival mornings, and in 0.25 s with a hundred that were barely begun, which is the slowest case found.
