@@ -197,6 +197,29 @@ test "a row waits for the monks, as the cloth and the verdict do" {
   expect tab.texts(css(".played button")) == ["{begins} lost, 1 trial, its pair doesn’t match"]
 }
 
+test "so does the lesson's card, but the win is kept if the player doesn't wait" {
+  tab = open_muted("/?lesson=first&morning=1")
+  swap(tab, "mouth", "sun", "moon")
+  for step in ["Greet the sunrise", "Blow the horns"] { tab.click(step) }
+  tab.click(css(".which"))
+  expect tab.texts(css(".wins, .played .outcome")) == ["unfinished"]
+  match each("wait", "reload", "leave") {
+    "wait" => wait(3s)
+    "reload" => {
+      tab.reload()
+      tab.click(css(".which"))
+    }
+    else => {
+      tab.click(css(".lesson:nth-child(2)"))
+      tab.click("Sound pair 1")
+      tab.click(css(".which"))
+    }
+  }
+
+  expect tab.texts(css(".wins")) == ["1 matched"]
+  expect tab.texts(css(".played li:last-child .outcome")) == ["won"]
+}
+
 test "an open list follows play in another tab" {
   tab = win_first_lesson()
   other = open_muted("/?lesson=twins&morning=1")
