@@ -1,5 +1,9 @@
-import test_tabs { css, role }
-import ../helpers { open_muted, open_twins }
+import json
+import test_tabs { BrowserTab, css, role, wait }
+import ../helpers { lay_horns, open_muted, open_twins }
+import ../rules/diary { Diary }
+import ../rules/reasoning { sure_roof }
+import ../rules/roof { Roof }
 
 with test_tabs
 
@@ -50,4 +54,38 @@ test "only the current lesson stands out when the chooser opens, by pointer or b
   if each(false, true) { tab.click(css(".which")) } else { tab.press_in(css(".which"), "enter") }
   expect tab.texts(css(".lesson[aria-current=true] strong")) == [lesson.title]
   expect tab.is_focused(css(".lesson[aria-current=true]"))
+}
+
+// Wins whose mornings have been forgotten, so that they can be played again.
+fn remember_wins(tab: BrowserTab, lesson: Lesson, numbers: [MorningNumber]) {
+  won = numbers.map(number => MorningId { lesson, number })
+  tab.store(:local, "diary", json.encode(Diary { won }))
+}
+
+test "while the monks play at sunrise, the chooser reads as it did before, win or lose" {
+  set_time_limit(300s)
+  lesson = each(Lesson.all)
+  tab = open_muted("/?lesson={lesson.name}&morning=1")
+  earlier: List<MorningNumber> = each([], [2, 3], [1], [1, 2])
+  remember_wins(tab, lesson, earlier)
+  tab.click("Chalk for the sun mouth: none")
+  is_won = each(true, false)
+  if is_won {
+    winner = sure_roof(Roof(lesson.pair_count), [lesson.deal(1)]) else panic("it can't be won")
+    names = winner.horns.map(horn => horn.name())
+    lay_horns(tab, names.map(name => name[..]))
+  }
+
+  tab.click(css(".which"))
+  before = tab.texts(css("dialog"))
+  for step in ["Close", "Greet the sunrise", "Blow the horns", css(".which")] { tab.click(step) }
+  expect tab.count(css(".player.drawing_out")) == 2
+  while tab.count(css(".player.resting")) == 0 {
+    expect tab.texts(css("dialog")) == before
+    wait(350ms)
+  }
+
+  wins = earlier.size + if is_won and not earlier.has(1) { 1 } else { 0 }
+  expect tab.texts(css(".wins")).join("") == if wins == 0 { "" } else { "{wins} matched" }
+  expect tab.texts(css(".played .outcome")) == [if is_won { "won" } else { "lost" }]
 }
