@@ -53,7 +53,7 @@ The chooser opens with only the current lesson standing out. Below the lessons i
 
 A row gives the lesson, the number, whether the morning is won, lost or unfinished, its trials, and how many of its pairs match as the horns were left. If a forgotten morning was begun again, the row is about the new attempt, even if the old one was won.
 
-After sunrise the count is the true one, and includes pairs that the monks never reached. Before it, the count goes by the cloth and the smith’s measures, as the teacher does. If it’s the same in every muddle that fits, the row says “1 of 3 pairs match”. Otherwise it gives the fewest, as “1 of 3 pairs known to match”. While the monks are playing, the open morning’s row waits for them, as the cloth and the verdict do.
+After sunrise the count is the true one, and includes pairs that the monks never reached. Before it, the count goes by the cloth and the smith’s measures, as the teacher does. If it’s the same in every muddle that fits, the row says “1 of 3 pairs match”. Otherwise it gives the fewest, as “1 of 3 pairs known to match”. While the monks are playing, the open morning’s row waits for them, as the cloth and the verdict do. So does its lesson’s card, which gives the count of wins that it had before the sunrise was greeted. The win itself is saved at once, so it’s kept through a reload, or if another morning is opened before they finish.
 
 ## The rules that it keeps
 The rules below are **proved,** of the code in site/src/rules. A *muddle* is one way that the lengths could be shared out among the sections, and it *fits* if it would have made every medallion on the cloth. Three things that all these rules rely on are only tested:
@@ -109,6 +109,7 @@ These are **only tested:**
 - The lists have every muddle, and a seed goes on dealing the same one.
 - Saved text that can’t be read costs just the morning or the win that it’s in, and brings the warning. A diary that isn’t damaged opens whole, without one. One character is lost, changed or added at every place of a diary, to see that no other win goes, and that nothing does if it’s between the records.
 - Chalk, saving in the browser, replaying a saved move as the right one, and playing in two tabs at once.
+- While the monks play at sunrise, the chooser reads as it did before, in each lesson, won or lost.
 - That a row opens its own morning as it was left, that the other rows keep their order, and that what’s saved is the same afterward. Tests also use the list by keyboard and by touch, read its names as a screen reader would, and fit a hundred rows on a phone’s screen. Its rows are compared for the two tabs whose horns would win in one and lose in the other.
 - All that’s drawn and said. Page tests read back the rings in the bowl and the medallions, the charms, the totals and the smile. Apart from the next line, colors and focus rings were checked only by eye.
 - In light and dark high-contrast themes, each charm or its outline has a contrast of at least 3 to 1 with what’s behind it. test/look.py measures pictures of the built page in Chromium’s two such themes: the cloth, the horns, a reason, “Ask about sections” and looking back.

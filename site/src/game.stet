@@ -50,6 +50,14 @@ pub live warmth = @morning.lesson.trials - @stamped.size
 pub live can_sound = @stance == :resting and @warmth > 0 and not @morning.is_over
 pub live all_agree = @morning.roof.pairs().all(pair => rings_heard(@stamped, pair) == 0)
 
+// A win is saved at once, but its lesson keeps its old count until the monks have finished.
+var wins_before_sunrise = 0
+
+pub fn wins(lesson: Lesson) -> Int {
+  is_waiting = lesson == @id.lesson and @morning.is_over and @revealed is none
+  if is_waiting { @wins_before_sunrise } else { @diary.wins(lesson) }
+}
+
 live decks = Lesson.all.map(lesson => Deck(lesson))
 
 pub fn standing(kept: MorningId) -> Standing {
@@ -142,6 +150,7 @@ pub fn greet_sunrise() {
   if @morning.is_over { return }
   if not make(:greet_sunrise) { return }
   today = @id
+  @wins_before_sunrise = @diary.wins(today.lesson)
   if @morning.is_won() { @saved.change(it => it.record_win(today)) }
   perform(@morning.sunrise_call(), false)
 }

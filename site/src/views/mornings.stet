@@ -70,7 +70,7 @@ pub view Mornings(on.close) {
 }
 
 view LessonCard(lesson: Lesson, on.choose) {
-  live wins = game.diary.wins(lesson)
+  live wins = game.wins(lesson)
   live is_current = lesson == game.id.lesson
 
   // The focus ring is gold too, so on any other lesson it would look like a second choice.
