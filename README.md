@@ -8,9 +8,6 @@ A puzzle on a monastery’s roof, in HTML and SVG. You polished the long horns a
 
 It’s written in Stet, whose pages are experimental. It has been tried only in Chromium.
 
-## A question for the owner
-Should a row of “Your mornings” give the true number of matching pairs before sunrise? It doesn’t, unless the cloth already settles that number. Otherwise a player could swap, open the chooser and read off whether the horns match, without spending any tea, and a morning must tell nothing before sunrise but the rings of its trials. Such a row says how many are *known* to match.
-
 ## How to play
 - **Sound a pair.** The tea shows one ring for each finger’s width between the two lengths, and the trial is stamped into the sky. Each new trial cools the tea. Thinking doesn’t.
 - **Swap two sections** of one kind, by picking both or by dragging. The smith’s measures say which lengths there are, but not which section has which. Press a medallion to lay its horns out again.
@@ -34,7 +31,7 @@ Over cold tea the cloth may not be enough, though some horns would be a sure win
 
 A morning’s number is its seed, so an address such as `?lesson=festival&morning=12` deals the same puzzle to everyone. The browser keeps your wins, and the last hundred mornings that you played. A loss isn’t kept for good: an older morning begins again with warm tea, even if its lengths were shown. Two tabs on one morning share it. If a tab has missed the other’s move, its next move only brings it up to date.
 
-If that diary is damaged, the page keeps what it can read. A morning begins again, whole, if its record is garbled, lacks a part, or has a move or a chalk mark that its lesson doesn’t. The other mornings stay. One character that’s changed, lost or added never costs a win whose own record is intact, and between the records it costs nothing and adds no win. Wider damage can cost good wins, as when it spoils both the name of their list and one of them. The page says that some saved play couldn’t be read, until the next move or chalk mark. It can’t notice damage that turns one good record into another, and if two then name the same morning, the first stands.
+If that diary is damaged, the page keeps what it can read. A morning begins again, whole, if its record is garbled, lacks a part, or has a move or a chalk mark that its lesson doesn’t. The other mornings stay. One character that’s changed, lost or added never costs a win whose own record is intact, and between the records it costs nothing and adds no win. Wider damage can cost good wins, as when it spoils both the name of their list and one of them. The page says that some saved play couldn’t be read, until the next move or chalk mark.
 
 ## His answers
 He goes by the cloth and the smith’s measures, and never by chalk. If several answers are possible, he lists them all, smallest first. If only one is, he gives its **reason:** the fewest medallions that make it certain, which is none if the measures are enough. Among equally small sets he takes the one whose last medallion is earliest, then whose last but one is, and so on. He says every way that each one’s rings could have been made, using only the measures, that medallion and those before it in the reason. Those medallions are framed on the cloth, and repeated beside his words.
@@ -53,7 +50,13 @@ The chooser opens with only the current lesson standing out. Below the lessons i
 
 A row gives the lesson, the number, whether the morning is won, lost or unfinished, its trials, and how many of its pairs match as the horns were left. If a forgotten morning was begun again, the row is about the new attempt, even if the old one was won.
 
-After sunrise the count is the true one, and includes pairs that the monks never reached. Before it, the count goes by the cloth and the smith’s measures, as the teacher does. If it’s the same in every muddle that fits, the row says “1 of 3 pairs match”. Otherwise it gives the fewest, as “1 of 3 pairs known to match”. While the monks are playing, the open morning’s row waits for them, as the cloth and the verdict do. So does its lesson’s card, which gives the count of wins that it had before the sunrise was greeted. The win itself is saved at once, so it’s kept through a reload, or if another morning is opened before they finish.
+After sunrise the count is the true one, and includes pairs that the monks never reached. Before it, the count goes only by the cloth and the smith’s measures, as the teacher does, since the true count would be a trial that cost no tea. If it’s the same in every muddle that fits, the row says “1 of 3 pairs match”. Otherwise it gives the fewest, as “1 of 3 pairs known to match”. While the monks are playing, the open morning’s row waits for them, as the cloth and the verdict do. So does its lesson’s card, which gives the count of wins that it had before the sunrise was greeted. The win itself is saved at once, so it’s kept through a reload, or if another morning is opened before they finish.
+
+## Limits
+- Of two saved records that name one morning, the first stands. So damage that gives a morning the number of a later one costs the later one.
+- Damage that leaves good records may go unnoticed, as when it turns one morning’s win into another’s.
+- The oldest of a hundred mornings is forgotten without a word, even if it’s unfinished.
+- With text at twice its usual size, a phone may scroll sideways.
 
 ## The rules that it keeps
 The rules below are **proved,** of the code in site/src/rules. A *muddle* is one way that the lengths could be shared out among the sections, and it *fits* if it would have made every medallion on the cloth. Three things that all these rules rely on are only tested:
