@@ -110,7 +110,7 @@ These are **only tested:**
 - A double click or tap on the hint button leaves the page as one key would, whatever the button says.
 - The page gives nothing away before sunrise. Two tabs make the same moves in muddles that give the same clues: either long and short are reversed, or the same horns would win in one and lose in the other. Their words and labels are compared after each step, and the reversal is tried in each lesson. Their drawings are compared at a few moments of “Two pairs”, by a list of attributes.
 - The lists have every muddle, and a seed goes on dealing the same one.
-- Saved text that can’t be read costs just the morning or the win that it’s in, and brings the warning. A diary that isn’t damaged opens whole, without one. One character is lost, changed or added at every place of a diary, to see that no other win goes, and that nothing does if it’s between the records.
+- A record that can’t be read costs just its own morning or win, and brings the warning. A diary that isn’t damaged opens whole, without one. One character is lost, changed or added at every place of a diary, to see that no other win goes, and that nothing does if it’s between the records.
 - Chalk, saving in the browser, replaying a saved move as the right one, and playing in two tabs at once.
 - While the monks play at sunrise, the chooser reads as it did before, in each lesson, won or lost.
 - That a row opens its own morning as it was left, that the other rows keep their order, and that what’s saved is the same afterward. Tests also use the list by keyboard and by touch, read its names as a screen reader would, and fit a hundred rows on a phone’s screen. Its rows are compared for the two tabs whose horns would win in one and lose in the other.
