@@ -319,3 +319,22 @@ test "two tabs both warn of damage, and both play on from what's left" {
   expect cloth_and_tea(first) == ["2 rings", "Warm for 2 trials"]
   expect cloth_and_tea(second) == ["5 rings", "1 ring", "Warm for 6 trials"]
 }
+
+test "a win that's the first to meet the damage is kept, and doesn't end the warning" {
+  tab = open_twins()
+  sound(tab, 1)
+  tab.visit("/?lesson=first&morning=1")
+  swap(tab, "mouth", "sun", "moon")
+  tab.store(:local, "diary", saved_diary(tab).replace(`"sound"`, `"sovnd"`), is_heard: false)
+  risk_sunrise(tab)
+  expect warnings(tab) == [warning]
+  tab.click(css(".which"))
+  expect tab.texts(css(".wins")) == ["1 matched"]
+  expect tab.texts(css(".played button"))
+    == ["First lesson, morning 1 Open now won, 0 trials, its pair matches"]
+
+  tab.reload()
+  expect warnings(tab).is_empty()
+  tab.click(css(".which"))
+  expect tab.texts(css(".wins")) == ["1 matched"]
+}

@@ -124,3 +124,36 @@ pub fn open_full_festival() -> BrowserTab {
   sound(tab, 1)
   tab
 }
+
+pub fn take_plainest_hint(tab: BrowserTab) {
+  click_hint(tab, "Ask for a hint")
+  while tab.is_visible("Tell me more") { click_hint(tab, "Tell me more") }
+  if tab.is_enabled("Lay them out") { click_hint(tab, "Lay them out") }
+  expect said(tab).ends_with("The horns lie ready.")
+}
+
+// Two pairs, morning 2, with tea for one more trial. Sounding pair 2 then leaves ten muddles that
+// fit, of which six don't begin matched.
+pub fn make_seven_trials() -> BrowserTab {
+  tab = open_muted("/?lesson=twins&morning=2")
+  swap(tab, "middle", "moon", "leaf")
+  for pair in 1..=2 { sound(tab, pair) }
+  swap(tab, "mouth", "sun", "drop")
+  sound(tab, 2)
+  swap(tab, "middle", "leaf", "drop")
+  for pair in 1..=2 { sound(tab, pair) }
+  swap(tab, "middle", "sun", "moon")
+  sound(tab, 1)
+  swap(tab, "middle", "leaf", "drop")
+  sound(tab, 1)
+  tab
+}
+
+// The horns that he shows after a loss, such as "sun-moon-leaf".
+pub fn horns_shown(tab: BrowserTab) -> List<Text> {
+  List.filled_by(tab.count(css(".winner .measured-horn")), i => {
+    label =
+      tab.name_of(css(".winner li:nth-child({i / 2 + 1}) .measured-horn:nth-child({i % 2 + 1})"))
+    label.split_text(", ").list()[..3].map(section => section.cut(' ').0).join("-")
+  })
+}

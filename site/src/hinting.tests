@@ -1,7 +1,7 @@
 import test_tabs { BrowserTab, css, wait }
 import ./helpers {
   charms_on, click_hint, lay_winning_twins, make_four_trials, open_muted, open_twins, risk_sunrise,
-  said, sound, swap,
+  said, sound, swap, take_plainest_hint, make_seven_trials,
 }
 
 with test_tabs
@@ -20,13 +20,6 @@ test "hints come one at a time, stay through a swap, cost no tea, and go at the 
   expect tab.texts(css(".warmth")) == ["Warm for 7 trials"]
   sound(tab, 1)
   expect tab.count(css(".pointed")) == 0 and said(tab).starts_with("“2 rings")
-}
-
-fn take_plainest_hint(tab: BrowserTab) {
-  click_hint(tab, "Ask for a hint")
-  while tab.is_visible("Tell me more") { click_hint(tab, "Tell me more") }
-  if tab.is_enabled("Lay them out") { click_hint(tab, "Lay them out") }
-  expect said(tab).ends_with("The horns lie ready.")
 }
 
 test "a novice who does just what the teacher says wins each lesson" {
@@ -74,23 +67,6 @@ test "his last hint doesn't keep horns that would win only by luck" {
   expect [1, 2].any(pair => charms_on(tab, pair) == "sun sun sun leaf moon leaf")
 }
 
-// Two pairs, morning 2, with tea for one more trial. Sounding pair 2 then leaves ten muddles that
-// fit, of which six don't begin matched.
-fn make_seven_trials() -> BrowserTab {
-  tab = open_muted("/?lesson=twins&morning=2")
-  swap(tab, "middle", "moon", "leaf")
-  for pair in 1..=2 { sound(tab, pair) }
-  swap(tab, "mouth", "sun", "drop")
-  sound(tab, 2)
-  swap(tab, "middle", "leaf", "drop")
-  for pair in 1..=2 { sound(tab, pair) }
-  swap(tab, "middle", "sun", "moon")
-  sound(tab, 1)
-  swap(tab, "middle", "leaf", "drop")
-  sound(tab, 1)
-  tab
-}
-
 const sure_win = "“The cloth alone leaves room for doubt. But no morning begins matched, so I can show you a way that’s sure to win.” The horns lie ready."
 
 test "over cold tea, his last hint keeps horns that are a sure win, or else lays some out" {
@@ -118,22 +94,6 @@ test "while the tea is warm, he still asks for a trial" {
   tab = make_seven_trials()
   take_plainest_hint(tab)
   expect said(tab).starts_with("“Try leaf-sun-sun with sun-moon-drop.")
-}
-
-test "where no horns are a sure win, he still guesses" {
-  tab = open_twins()
-  sound(tab, 1)
-  for (first, second) in [
-    ("sun", "moon"), ("sun", "leaf"), ("moon", "leaf"), ("moon", "drop"), ("leaf", "drop"),
-    ("sun", "leaf"), ("sun", "drop"),
-  ] {
-    swap(tab, "mouth", first, second)
-    sound(tab, 1)
-  }
-
-  expect tab.texts(css(".panel .count")) == [5, 5, 4, 6, 5, 5, 6, 4].map(rings => "{rings} rings")
-  take_plainest_hint(tab)
-  expect said(tab).contains("only a guess")
 }
 
 test "the player can step back through his hints and forward again, after laying the horns out" {

@@ -1,7 +1,7 @@
 import test_tabs { BrowserTab, css, wait }
 import ./helpers {
-  ask_about_pair, charms_on, lay_horns, lay_winning_twins, make_four_trials, open_full_festival,
-  open_muted, open_twins, risk_sunrise, sound, swap, try_horns,
+  ask_about_pair, charms_on, horns_shown, lay_horns, lay_winning_twins, make_four_trials,
+  open_full_festival, open_muted, open_twins, risk_sunrise, sound, swap, try_horns,
 }
 
 with test_tabs
@@ -130,13 +130,7 @@ test "after a loss he shows horns that would have won, and the player's stay as 
   expect tab.stored(:local, "diary") == saved
 
   // Someone else lays out the horns that he shows.
-  var horns = List<Text>()
-  for i in 0..6 {
-    label =
-      tab.name_of(css(".winner li:nth-child({i / 2 + 1}) .measured-horn:nth-child({i % 2 + 1})"))
-    horns.push(label.split_text(", ").list()[..3].map(section => section.cut(' ').0).join("-"))
-  }
-
+  horns = horns_shown(tab)
   other = open_muted("/?lesson=festival&morning=1", browser: "other")
   lay_horns(other, horns.map(horn => horn[..]))
   risk_sunrise(other)

@@ -21,6 +21,18 @@ test "picking another kind changes what's held, and picking it again puts it dow
   expect charms_on(tab, 1) == "sun sun sun moon moon moon"
 }
 
+test "Escape puts a section down, so the next one that's picked swaps with nothing" {
+  tab = open_twins()
+  tab.press_in("sun bell", "enter")
+  tab.press("escape")
+  tab.press_in("leaf bell", "enter")
+  expect charms_on(tab, 1) == "sun sun sun moon moon moon"
+  expect charms_on(tab, 2) == "leaf leaf leaf drop drop drop"
+  expect tab.name_of(css(".piece[aria-pressed=true]")) == "leaf bell"
+  tab.click(css(".which"))
+  expect tab.is_visible("No morning has been played yet.")
+}
+
 test "a mat remembers the rings of just the horns that are on it" {
   tab = open_twins()
   sound(tab, 1)
