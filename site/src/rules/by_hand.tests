@@ -3,6 +3,7 @@
 import random
 import ./horns { Charm, Horn, Kind, Muddle, Pair }
 import ./morning { Clue, Morning }
+import ./roof { PairCount, Roof }
 
 fn horn_named(name: Str) -> Horn {
   charms = name.split('-').list().map(word => Charm.from_name(word) else panic("that's no charm"))
@@ -34,6 +35,11 @@ pub fn fitting(all: [Muddle], clues: [Clue]) -> List<Muddle> {
   all.filter(muddle => clues.all(clue => muddle.rings(clue.pair) == clue.rings))
 }
 
+pub fn not_matched_at_first(muddles: [Muddle], pair_count: PairCount) -> List<Muddle> {
+  pairs = Roof(pair_count).pairs()
+  muddles.filter(muddle => pairs.any(pair => muddle.rings(pair) > 0))
+}
+
 pub fn gap(muddle: Muddle, kind: Kind, first: Charm, second: Charm) -> Int {
   lengths = [muddle.mouths, muddle.middles, muddle.bells][Int(kind)]
   Int(lengths[Int(first)]) - lengths[Int(second)]
@@ -57,7 +63,7 @@ pub fn ways_of(pair: Pair, left: [Muddle]) -> Set<Way> {
 }
 
 // Whether the sections that aren't in `used` make pairs that agree in all of `left`.
-pub fn can_be_sure(charms: [Charm], left: [Muddle], used: [Horn]) -> Bool {
+pub fn can_win_in_all(charms: [Charm], left: [Muddle], used: [Horn]) -> Bool {
   var horns = List<Horn>()
   for mouth in charms.filter(charm => used.all(horn => horn.mouth != charm)) {
     for middle in charms.filter(charm => used.all(horn => horn.middle != charm)) {
@@ -74,7 +80,7 @@ pub fn can_be_sure(charms: [Charm], left: [Muddle], used: [Horn]) -> Bool {
       }
 
       if left.all(muddle => muddle.length(upper) == muddle.length(lower))
-          and can_be_sure(charms, left, used + [upper, lower]) {
+          and can_win_in_all(charms, left, used + [upper, lower]) {
         return true
       }
     }

@@ -1,7 +1,8 @@
 // What can be said of a morning once it's over.
 import ./horns { Muddle }
+import ./lessons { Lesson, unmatched }
 import ./morning { Morning }
-import ./reasoning { possible, promised, sure_roof }
+import ./reasoning { those_that_fit, winning_roof }
 import ./roof { Roof }
 
 // What it takes to know that an arrangement wins: the cloth alone, the cloth and the promise that
@@ -60,31 +61,43 @@ pub fn look_back(morning: Morning) -> Hindsight? {
         })
     }
 
-    left = possible(left, [clue])
+    left = those_that_fit(left, [clue])
     counts.push(left.size)
-    if enough_after is none and sure_roof(start, left) is not none { enough_after = place + 1 }
+    if enough_after is none and winning_roof(start, left) is not none { enough_after = place + 1 }
   }
 
-  winner = if morning.is_won() { morning.roof } else { surest_winner(start, left, measured) }
-  Hindsight { counts, enough_after, winner, grounds: grounds_for(winner, start, left) }
+  winner = if morning.is_won() {
+    morning.roof
+  } else {
+    surest_winner(morning.lesson, left, measured)
+  }
+
+  Hindsight { counts, enough_after, winner, grounds: grounds_for(winner, morning.lesson, left) }
 }
 
-fn surest_winner(start: Roof, left: [Muddle], today: Muddle) -> Roof {
-  claim result.pair_count() == start.pair_count()
-  claim if left.has(today) and not start.is_matched(today) { result.is_matched(today) }
+fn surest_winner(lesson: Lesson, left: [Muddle], today: Muddle) -> Roof {
+  claim result.pair_count() == lesson.pair_count
+  claim if left.has(today) and not Roof(lesson.pair_count).is_matched(today) {
+    result.is_matched(today)
+  }
 
-  sure_roof(start, left)
-    else sure_roof(start, promised(start, left))
-    else sure_roof(start, [today])
+  start = Roof(lesson.pair_count)
+  winning_roof(start, left)
+    else winning_roof(start, unmatched(lesson, left))
+    else winning_roof(start, [today])
     else panic("every muddle can be put right")
 }
 
-fn grounds_for(winner: Roof, start: Roof, left: [Muddle]) -> Grounds {
+fn grounds_for(winner: Roof, lesson: Lesson, left: [Muddle]) -> Grounds {
   claim (result == :cloth) == every muddle in left { winner.is_matched(muddle) }
   claim (result == :daylight) == any muddle in left {
-    not winner.is_matched(muddle) and not start.is_matched(muddle)
+    not winner.is_matched(muddle) and not Roof(lesson.pair_count).is_matched(muddle)
   }
 
   if left.all(muddle => winner.is_matched(muddle)) { return :cloth }
-  if promised(start, left).all(muddle => winner.is_matched(muddle)) { :promise } else { :daylight }
+  if unmatched(lesson, left).all(muddle => winner.is_matched(muddle)) {
+    :promise
+  } else {
+    :daylight
+  }
 }

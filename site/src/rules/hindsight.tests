@@ -1,5 +1,5 @@
 import random
-import ./by_hand { can_be_sure, fitting, sound_at_random, sound_horns }
+import ./by_hand { can_win_in_all, fitting, not_matched_at_first, sound_at_random, sound_horns }
 import ./horns { Charm }
 import ./lessons { Lesson }
 
@@ -8,7 +8,7 @@ test "there's no looking back before sunrise" { expect look_back(Morning(:twins,
 // So `look_back` needn't ask that of an empty cloth.
 test "the measures alone are never enough" {
   lesson = each(Lesson.all)
-  expect not can_be_sure(Charm.all[..2 * lesson.pair_count], lesson.muddles(), [])
+  expect not can_win_in_all(Charm.all[..2 * lesson.pair_count], lesson.muddles(), [])
 }
 
 test "if the cloth made no horns certain, he shows some that would have been a sure win" {
@@ -27,19 +27,19 @@ fn check_hindsight(morning: Morning, all: [Muddle]) {
   stages = List.filled_by(morning.clues.size + 1, n => fitting(all, morning.clues[..n]))
   expect seen.counts == stages.map(stage => Int(stage.size))
   expect seen.enough_after
-    == stages.find_where(stage => can_be_sure(charms, stage, [])).map(n => Int(n))
+    == stages.find_where(stage => can_win_in_all(charms, stage, [])).map(n => Int(n))
 
   left = stages[morning.clues.size]
-  promised = left.filter(muddle => not Roof(morning.lesson.pair_count).is_matched(muddle))
+  dealable = not_matched_at_first(left, morning.lesson.pair_count)
   losses = left.filter(muddle => seen.winner.pairs().any(pair => muddle.rings(pair) > 0))
   expect not losses.has(measured)
   expect (seen.grounds == :cloth) == losses.is_empty()
-  expect (seen.grounds == :daylight) == losses.any(muddle => promised.has(muddle))
+  expect (seen.grounds == :daylight) == losses.any(muddle => dealable.has(muddle))
   if morning.is_won() {
     expect seen.winner == morning.roof
   } else {
-    expect (seen.grounds == :cloth) == can_be_sure(charms, left, [])
-    expect (seen.grounds != :daylight) == can_be_sure(charms, promised, [])
+    expect (seen.grounds == :cloth) == can_win_in_all(charms, left, [])
+    expect (seen.grounds != :daylight) == can_win_in_all(charms, dealable, [])
   }
 }
 
@@ -50,7 +50,7 @@ test "looking back agrees with a plain search, whenever the morning ends, won or
   var morning = Morning(lesson, seed), rng = random.new(seed)
   for _ in 0..rng.below(lesson.trials + 1) { sound_at_random(edit morning, edit rng) }
   if rng.below(2) == 0 {
-    winner = sure_roof(morning.roof, [lesson.deal(seed)]) else panic("it can't be won")
+    winner = winning_roof(morning.roof, [lesson.deal(seed)]) else panic("it can't be won")
     for pair in winner.pairs() { morning.lay_out(pair) }
   }
 

@@ -2,9 +2,9 @@
 // can only say what the player could have worked out.
 import ./horns { Charm, Kind, Muddle, Pair }
 import ./insights { Fact, Share, facts, is_true_of, patterns }
-import ./lessons { Lesson }
+import ./lessons { Lesson, unmatched }
 import ./morning { Clue, Morning }
-import ./reasoning { advise, possible, promised, sure_roof }
+import ./reasoning { advise, those_that_fit, winning_roof }
 import ./roof { Roof, can_build }
 
 const patterns_told = 3
@@ -55,7 +55,7 @@ pub fn hints(lesson: Lesson, clues: [Clue]) -> List<Hint> {
   // Over warm tea he'd sooner ask for a spare trial.
   claim every hint in result { not hint.needs_promise or clues.size >= lesson.trials }
 
-  muddles = possible(lesson.muddles(), clues)
+  muddles = those_that_fit(lesson.muddles(), clues)
   latest = clues.last() else return [
     Hint {
       words: "Start anywhere. Then swap just two sections, sound the pair again, and see how the rings change.",
@@ -92,8 +92,8 @@ pub fn Hint.for_roof(self, roof: Roof, lesson: Lesson, clues: [Clue]) -> Hint {
   }
 
   if @pairs.is_empty() { return self }
-  var left = possible(lesson.muddles(), clues)
-  if @needs_promise { left = promised(Roof(lesson.pair_count), left) }
+  var left = those_that_fit(lesson.muddles(), clues)
+  if @needs_promise { left = unmatched(lesson, left) }
   always_wins = left.all(muddle => roof.is_matched(muddle))
   if always_wins { Hint { ..self, pairs: roof.pairs() } } else { self }
 }
@@ -167,8 +167,8 @@ fn newest_facts(lesson: Lesson, clues: [Clue]) -> List<Fact> {
 
   (muddles, charms) = (lesson.muddles(), Charm.all[..2 * lesson.pair_count])
   obvious = facts(muddles, charms)
-  earlier = facts(possible(muddles, clues[..clues.size - 1]), charms)
-  learned = facts(possible(muddles, clues), charms).filter(fact => not obvious.has(fact))
+  earlier = facts(those_that_fit(muddles, clues[..clues.size - 1]), charms)
+  learned = facts(those_that_fit(muddles, clues), charms).filter(fact => not obvious.has(fact))
   Kind.all.filter_map(kind => newest_of_kind(kind, learned, earlier))
 }
 
@@ -237,9 +237,9 @@ fn next_step(lesson: Lesson, muddles: [Muddle], is_warm: Bool) -> Hint {
 // No morning begins with its pairs matched, so it's no use supposing that this one did.
 fn best_chance(lesson: Lesson, muddles: [Muddle]) -> Hint {
   start = Roof(lesson.pair_count)
-  left = promised(start, muddles)
+  left = unmatched(lesson, muddles)
   supposed = left.first() else panic("today’s muddle fits the clues")
-  if sure_roof(start, left) is some(sure) {
+  if winning_roof(start, left) is some(sure) {
     return Hint {
       words: "The cloth alone leaves room for doubt. But no morning begins matched, so I can show you a way that’s sure to win.",
       pairs: sure.pairs(),

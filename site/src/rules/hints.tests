@@ -1,8 +1,9 @@
 import random
 import ./by_hand {
-  Way, can_be_sure, either_way_round, fitting, gap, sound_at_random, sound_horns, ways_of,
+  Way, can_win_in_all, either_way_round, fitting, gap, not_matched_at_first, sound_at_random,
+  sound_horns, ways_of,
 }
-import ./roof { PairCount, Roof }
+import ./roof { Roof }
 
 fn opening(rings: Int) -> Clue { Clue { pair: Roof(1).pair(0), rings } }
 
@@ -41,7 +42,7 @@ test "the second hint says what's certain, if anything is" {
 }
 
 test "when the tea is cold, he asks for no more trials, and owns up to a guess" {
-  muddles = possible(Lesson.twins.muddles(), [opening(3)])
+  muddles = those_that_fit(Lesson.twins.muddles(), [opening(3)])
   hint = next_step(:twins, muddles, false)
   expect hint.words.ends_with("only a guess.") and hint.pairs.size == 2
   expect muddles.any(muddle => hint.pairs.all(pair => muddle.rings(pair) == 0))
@@ -170,8 +171,8 @@ fn check_certainties(told: [Hint], lesson: Lesson, all: [Muddle], left: [Muddle]
 
 fn check_next_step(hint: Hint, morning: Morning, left: [Muddle]) {
   pair_count = morning.lesson.pair_count
-  is_sure = can_be_sure(Charm.all[..2 * pair_count], left, [])
-  if not is_sure and morning.trials_left() > 0 {
+  is_enough = can_win_in_all(Charm.all[..2 * pair_count], left, [])
+  if not is_enough and morning.trials_left() > 0 {
     [pair] = hint.pairs else panic("he should point at one pair")
     expect hint.words.starts_with("Try {pair.name()}.")
     expect left.any(muddle => muddle.rings(pair) != left[0].rings(pair))
@@ -181,22 +182,21 @@ fn check_next_step(hint: Hint, morning: Morning, left: [Muddle]) {
   expect hint.pairs.size == pair_count
   expect Set.of(hint.pairs.flat_map(pair => pair.sections())).size == 6 * pair_count
   wins = left.count(muddle => hint.pairs.all(pair => muddle.rings(pair) == 0))
-  if is_sure {
+  if is_enough {
     expect hint.words.ends_with("without another trial.") and wins == left.size
-  } else if can_be_sure(Charm.all[..2 * pair_count], unmatched(left, pair_count), []) {
-    expect unmatched(left, pair_count)
+  } else if can_win_in_all(
+    Charm.all[..2 * pair_count],
+    not_matched_at_first(left, pair_count),
+    [],
+  ) {
+    expect not_matched_at_first(left, pair_count)
       .all(muddle => hint.pairs.all(pair => muddle.rings(pair) == 0))
     expect hint.words.contains("no morning begins matched") and hint.words.ends_with("sure to win.")
   } else {
     expect hint.words.ends_with("only a guess.")
-    expect unmatched(left, pair_count)
+    expect not_matched_at_first(left, pair_count)
       .any(muddle => hint.pairs.all(pair => muddle.rings(pair) == 0))
   }
-}
-
-fn unmatched(muddles: [Muddle], pair_count: PairCount) -> List<Muddle> {
-  pairs = Roof(pair_count).pairs()
-  muddles.filter(muddle => pairs.any(pair => muddle.rings(pair) > 0))
 }
 
 fn check_hints(morning: Morning, all: [Muddle]) {
@@ -257,12 +257,12 @@ test "over cold tea, following his last hint wins whenever a sure win is to be h
     hint = hints(lesson, morning.clues).last() else panic("he has nothing to say")
     check_next_step(hint, morning, left)
 
-    // He relies on the promise only if the cloth isn't enough.
-    is_enough = can_be_sure(charms, left, [])
-    counted = if is_enough { left } else { unmatched(left, lesson.pair_count) }
-    if not can_be_sure(charms, counted, []) { continue }
+    // He relies on no morning beginning matched only if the cloth isn't enough.
+    is_enough = can_win_in_all(charms, left, [])
+    counted = if is_enough { left } else { not_matched_at_first(left, lesson.pair_count) }
+    if not can_win_in_all(charms, counted, []) { continue }
 
-    // One swap away from horns that are sure, there are often others that are.
+    // One swap away from horns that can't lose, there are often others that are.
     for _ in 0..10 {
       morning.swap(Kind.all[rng.below(3)], :sun, charms[rng.between(1, charms.size - 1)])
       before = copy morning.roof

@@ -85,7 +85,12 @@ pub fn Deck.new(lesson: Lesson) -> Deck {
   Deck { lesson, all, choices }
 }
 
-fn unmatched(lesson: Lesson, muddles: [Muddle]) -> List<Muddle> {
+// The muddles that don't begin matched, which are the only ones that are dealt.
+pub fn unmatched(lesson: Lesson, muddles: [Muddle]) -> List<Muddle> {
+  claim every muddle: Muddle {
+    result.has(muddle) == (muddles.has(muddle) and not Roof(lesson.pair_count).is_matched(muddle))
+  }
+
   start = Roof(lesson.pair_count)
   muddles.filter(muddle => not start.is_matched(muddle))
 }

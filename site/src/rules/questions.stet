@@ -4,7 +4,7 @@ import ./horns { Charm, Kind, Muddle, Pair, Section }
 import ./insights { Fact, Share, difference, is_true_of, patterns }
 import ./lessons { Lesson }
 import ./morning { Clue, Morning }
-import ./reasoning { possible }
+import ./reasoning { those_that_fit }
 
 pub type Question = sections(kind: Kind, first: Charm, second: Charm) | pair(Pair)
 
@@ -99,7 +99,7 @@ pub fn answer(lesson: Lesson, clues: [Clue], question: Question) -> Answer {
   }
 
   muddles = lesson.muddles()
-  values = answers_among(possible(muddles, clues), question)
+  values = answers_among(those_that_fit(muddles, clues), question)
   [value] = values else return :one_of(values)
   rivals = muddles.filter(muddle => question.answer_in(muddle) != value)
   :certain(value, fewest_against(rivals, clues))
@@ -188,7 +188,7 @@ fn earliest_against(rivals: [Muddle], clues: [Clue], end: Size, most: Size) -> L
   if rivals.any(rival => fits_all_before(rival, clues, end)) { return none }
   last = end - 1
   if earliest_against(rivals, clues, last, most) is some(places) { return places }
-  left = possible(rivals, [clues[last]])
+  left = those_that_fit(rivals, [clues[last]])
   prove every other: List<Int> {
     if rule_out_all(other, rivals, clues, end) { splits(other, rivals, left, clues, last) }
   } by {
@@ -237,7 +237,7 @@ pub fn explain(lesson: Lesson, clues: [Clue], reason: [Int]) -> List<Step> {
   var muddles = lesson.muddles(), steps = List<Step>()
   for place in reason {
     clue = clues[place]
-    muddles = possible(muddles, [clue])
+    muddles = those_that_fit(muddles, [clue])
     steps.push(Step { place, clue, ways: patterns(muddles, clue.pair) })
   }
 

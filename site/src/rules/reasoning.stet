@@ -12,22 +12,13 @@ const most_rings = 12
 pub type Advice = finish(Roof) | sound(Pair)
 
 // The muddles that the clues haven't ruled out.
-pub fn possible(muddles: [Muddle], clues: [Clue]) -> List<Muddle> {
+pub fn those_that_fit(muddles: [Muddle], clues: [Clue]) -> List<Muddle> {
   claim every muddle: Muddle {
     result.has(muddle)
       == (muddles.has(muddle) and every clue in clues { muddle.rings(clue.pair) == clue.rings })
   }
 
   muddles.filter(muddle => clues.all(clue => muddle.rings(clue.pair) == clue.rings))
-}
-
-// Those that also keep the promise that no morning begins matched.
-pub fn promised(start: Roof, left: [Muddle]) -> List<Muddle> {
-  claim every muddle: Muddle {
-    result.has(muddle) == (left.has(muddle) and not start.is_matched(muddle))
-  }
-
-  left.filter(muddle => not start.is_matched(muddle))
 }
 
 // This ignores how the horns lie now, so the advice holds still while it's being followed.
@@ -40,7 +31,7 @@ pub fn advise(lesson: Lesson, muddles: [Muddle]) -> Advice {
   claim if result is :sound(pair) { can_build(pair, lesson.pair_count) }
 
   start = Roof(lesson.pair_count)
-  if sure_roof(start, muddles) is some(roof) { return :finish(roof) }
+  if winning_roof(start, muddles) is some(roof) { return :finish(roof) }
 
   var pair = doubtful_pair(start, muddles)
   for _ in 0..2 {
@@ -65,9 +56,9 @@ spec fn lies_on(roof: Roof, pair: Pair) -> Bool {
 }
 
 // Looks for an arrangement that wins in all the muddles, leaving the mats before `mat` as they are.
-pub fn sure_roof(roof: Roof, muddles: [Muddle], mat: Size = 0) -> Roof? {
-  claim if result is some(sure) {
-    sure.pair_count() == roof.pair_count() and every muddle in muddles { sure.is_matched(muddle) }
+pub fn winning_roof(roof: Roof, muddles: [Muddle], mat: Size = 0) -> Roof? {
+  claim if result is some(found) {
+    found.pair_count() == roof.pair_count() and every muddle in muddles { found.is_matched(muddle) }
   }
 
   // It misses none.
@@ -91,7 +82,7 @@ pub fn sure_roof(roof: Roof, muddles: [Muddle], mat: Size = 0) -> Roof? {
     var next = roof
     next.lay_out(mat, pair)
     proof laying_goes_on(roof, next, muddles, mat, pair)
-    if sure_roof(next, muddles, mat: mat + 1) is some(sure) { return sure }
+    if winning_roof(next, muddles, mat: mat + 1) is some(found) { return found }
   }
 
   prove every winner: Roof { not finishes(winner, roof, muddles, mat) } by {
@@ -136,9 +127,9 @@ fn always_agrees(pair: Pair, muddles: [Muddle]) -> Bool {
 
 // A pair that agrees in the first muddle but not in all of them, so hearing it must rule some out.
 fn doubtful_pair(start: Roof, muddles: [Muddle]) -> Pair {
-  hopeful = sure_roof(start, muddles[..1]) else panic("every muddle can be put right")
+  hopeful = winning_roof(start, muddles[..1]) else panic("every muddle can be put right")
   hopeful.pairs().first_where(pair => not always_agrees(pair, muddles))
-    else panic("that roof is sure")
+    else panic("that roof wins in them all")
 }
 
 spec fn is_variation(varied: Pair, pair: Pair, kind: Kind, horns: [Horn]) -> Bool {

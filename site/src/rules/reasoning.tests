@@ -15,7 +15,7 @@ fn longest_path(lesson: Lesson, muddles: [Muddle]) -> Int {
     :sound(pair) => {
       var longest = 0
       for rings in Set.of(muddles.map(muddle => muddle.rings(pair))) {
-        left = possible(muddles, [Clue { pair, rings }])
+        left = those_that_fit(muddles, [Clue { pair, rings }])
         expect left.size < muddles.size
         longest = max(longest, longest_path(lesson, left))
       }
@@ -40,7 +40,7 @@ test "following the advice wins a real morning" {
   var morning = Morning(lesson, each(1..=10))
   while not morning.is_over {
     expect morning.trials_left() > 0
-    match advise(lesson, possible(lesson.muddles(), morning.clues)) {
+    match advise(lesson, those_that_fit(lesson.muddles(), morning.clues)) {
       :sound(pair) => {
         morning.lay_out(pair)
         morning.sound(morning.roof.nearest_mat(pair))

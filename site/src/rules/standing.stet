@@ -3,7 +3,7 @@
 import ./horns { Muddle }
 import ./lessons { Deck }
 import ./morning { Clue, Morning }
-import ./reasoning { possible }
+import ./reasoning { those_that_fit }
 import ./roof { Roof }
 
 pub type Outcome = won | lost | unfinished
@@ -19,7 +19,7 @@ pub fn standing_of(deck: Deck, roof: Roof, clues: [Clue], revealed: Muddle?) -> 
   claim result.trials == clues.size
 
   // Before sunrise, the count is the fewest in any muddle that fits, and is settled if all agree.
-  spec left = possible(deck.lesson.muddles(), clues)
+  spec left = those_that_fit(deck.lesson.muddles(), clues)
   claim if revealed is none {
     (every muddle in left { result.matching <= matches_in(muddle, roof) })
       and (any muddle in left { result.matching == matches_in(muddle, roof) })
@@ -36,8 +36,8 @@ pub fn standing_of(deck: Deck, roof: Roof, clues: [Clue], revealed: Muddle?) -> 
     }
   }
 
-  counts =
-    possible(deck.muddles(), clues).map(muddle => pairs.count(pair => muddle.rings(pair) == 0))
+  counts = those_that_fit(deck.muddles(), clues)
+    .map(muddle => pairs.count(pair => muddle.rings(pair) == 0))
   fewest = counts.min() else panic("the real muddle fits the cloth")
   Standing {
     outcome: :unfinished,

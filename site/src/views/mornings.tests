@@ -2,7 +2,7 @@ import json
 import test_tabs { BrowserTab, css, role, wait }
 import ../helpers { lay_horns, open_muted, open_twins }
 import ../rules/diary { Diary }
-import ../rules/reasoning { sure_roof }
+import ../rules/reasoning { winning_roof }
 import ../rules/roof { Roof }
 
 with test_tabs
@@ -71,7 +71,7 @@ test "while the monks play at sunrise, the chooser reads as it did before, win o
   tab.click("Chalk for the sun mouth: none")
   is_won = each(true, false)
   if is_won {
-    winner = sure_roof(Roof(lesson.pair_count), [lesson.deal(1)]) else panic("it can't be won")
+    winner = winning_roof(Roof(lesson.pair_count), [lesson.deal(1)]) else panic("it can't be won")
     names = winner.horns.map(horn => horn.name())
     lay_horns(tab, names.map(name => name[..]))
   }

@@ -1,4 +1,4 @@
-// Why `sure_roof` misses no arrangement that wins.
+// Why `winning_roof` misses no arrangement that wins.
 part of reasoning
 
 // The mouth that stays on `mat` is in one of a winner's pairs, and no earlier mat has any of that
