@@ -1,7 +1,8 @@
 // What's said and done on the roof, as the morning goes on.
 import ./game
 import ./hinting
-import ./rules/hindsight { Grounds, Hindsight }
+import ./rules/certainty { Certainty }
+import ./rules/hindsight { Hindsight }
 import ./rules/lessons { Lesson }
 import ./words
 
@@ -57,18 +58,18 @@ pub fn review(seen: Hindsight) -> Text {
   }
 
   if not game.morning.is_won() { return cloth }
-  "{cloth} {about_win(seen.grounds, seen.enough_after is not none)}"
+  "{cloth} {about_win(seen.certainty, seen.enough_after is not none)}"
 }
 
-table about_win(grounds: Grounds, was_enough: Bool) -> Str {
-  :cloth    | _     => "Your horns match in every muddle that fits it."
-  :promise  | _     => "Your horns would lose only in muddles that begin with every pair matched. I count those, since the cloth doesn’t rule them out. But no morning begins that way, so your win was sure."
-  :daylight | true  => "It made other horns certain. Yours match in only some of the muddles that fit it, and happily today’s was one."
-  :daylight | false => "Your horns match in only some of the muddles that fit it, and happily today’s was one."
+table about_win(certainty: Certainty, was_enough: Bool) -> Str {
+  :certain | _     => "Your horns match in every muddle that fits it."
+  :sure    | _     => "Your horns would lose only in muddles that begin with every pair matched. I count those, since the cloth doesn’t rule them out. But no morning begins that way, so your win was sure."
+  :lucky   | true  => "It made other horns certain. Yours match in only some of the muddles that fit it, and happily today’s was one."
+  :lucky   | false => "Your horns match in only some of the muddles that fit it, and happily today’s was one."
 }
 
-pub table about_other_horns(grounds: Grounds) -> Str {
-  :cloth    => "These horns would have won, and the cloth made them certain."
-  :promise  => "These horns would have been a sure win, since no morning begins matched."
-  :daylight => "These horns would have won, though nobody could have been sure of it."
+pub table about_other_horns(certainty: Certainty) -> Str {
+  :certain => "These horns would have won, and the cloth made them certain."
+  :sure    => "These horns would have been a sure win, since no morning begins matched."
+  :lucky   => "These horns would have won, though nobody could have been sure of it."
 }

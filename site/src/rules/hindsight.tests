@@ -17,7 +17,7 @@ test "if the cloth made no horns certain, he shows some that would have been a s
   sound_horns(edit morning, "sun-moon-moon", "leaf-leaf-drop")
   morning.greet_sunrise()
   seen = look_back(morning) else panic("the sun is up")
-  expect seen.enough_after is none and seen.grounds == :promise
+  expect seen.enough_after is none and seen.certainty == :sure
 }
 
 fn check_hindsight(morning: Morning, all: [Muddle]) {
@@ -33,13 +33,13 @@ fn check_hindsight(morning: Morning, all: [Muddle]) {
   dealable = not_matched_at_first(left, morning.lesson.pair_count)
   losses = left.filter(muddle => seen.winner.pairs().any(pair => muddle.rings(pair) > 0))
   expect not losses.has(measured)
-  expect (seen.grounds == :cloth) == losses.is_empty()
-  expect (seen.grounds == :daylight) == losses.any(muddle => dealable.has(muddle))
+  expect (seen.certainty == :certain) == losses.is_empty()
+  expect (seen.certainty == :lucky) == losses.any(muddle => dealable.has(muddle))
   if morning.is_won() {
     expect seen.winner == morning.roof
   } else {
-    expect (seen.grounds == :cloth) == can_win_in_all(charms, left, [])
-    expect (seen.grounds != :daylight) == can_win_in_all(charms, dealable, [])
+    expect (seen.certainty == :certain) == can_win_in_all(charms, left, [])
+    expect (seen.certainty != :lucky) == can_win_in_all(charms, dealable, [])
   }
 }
 

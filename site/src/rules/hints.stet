@@ -1,5 +1,6 @@
 // The teacher's hints, from the gentlest to the plainest. He's never shown the true lengths, so he
 // can only say what the player could have worked out.
+import ./certainty { could_be_today, fits, is_certain, is_sure }
 import ./horns { Charm, Kind, Muddle, Pair }
 import ./insights { Fact, Share, facts, is_true_of, patterns }
 import ./lessons { Lesson, unmatched }
@@ -16,12 +17,6 @@ pub data Hint {
   facts: List<Fact> = [],
   pairs: List<Pair> = [],
   needs_promise: Bool = false,
-}
-
-// A real morning with these clues could have this muddle.
-spec fn could_be_today(muddle: Muddle, lesson: Lesson, clues: [Clue]) -> Bool {
-  not Roof(lesson.pair_count).is_matched(muddle)
-    and every clue in clues { muddle.rings(clue.pair) == clue.rings }
 }
 
 spec fn would_win(hint: Hint, lesson: Lesson, muddle: Muddle) -> Bool {
@@ -43,10 +38,10 @@ pub fn hints(lesson: Lesson, clues: [Clue]) -> List<Hint> {
   }
 
   // If any horns are a sure win, his are, by the cloth or else by the promise.
-  claim if clues.size >= lesson.trials and any roof: Roof { is_sure_win(roof, lesson, clues) } {
+  claim if clues.size >= lesson.trials and any roof: Roof { is_sure(roof, lesson, clues) } {
     result.last() is some(plainest)
       and plainest.pairs.size == lesson.pair_count
-      and (plainest.needs_promise or any roof: Roof { is_certain_win(roof, lesson, clues) })
+      and (plainest.needs_promise or any roof: Roof { is_certain(roof, lesson, clues) })
       and every muddle in lesson.muddles() {
         if could_be_today(muddle, lesson, clues) { would_win(plainest, lesson, muddle) }
       }
@@ -76,15 +71,10 @@ pub fn hints(lesson: Lesson, clues: [Clue]) -> List<Hint> {
 // His hints don't depend on how the horns lie, except that he won't disturb a win that's as sure as
 // his own.
 pub fn Hint.for_roof(self, roof: Roof, lesson: Lesson, clues: [Clue]) -> Hint {
-  spec is_certain = every muddle in lesson.muddles() {
-    if every clue in clues { muddle.rings(clue.pair) == clue.rings } { roof.is_matched(muddle) }
-  }
-
-  spec is_sure = every muddle in lesson.muddles() {
-    if could_be_today(muddle, lesson, clues) { roof.is_matched(muddle) }
-  }
-
-  claim if (is_certain or (is_sure and @needs_promise)) and not @pairs.is_empty() {
+  require roof.pair_count() == lesson.pair_count
+  spec is_kept =
+    is_certain(roof, lesson, clues) or (is_sure(roof, lesson, clues) and @needs_promise)
+  claim if is_kept and not @pairs.is_empty() {
     result.pairs.size == roof.pair_count()
       and every mat, pair in result.pairs { pair == roof.pair(mat) }
   } else {
@@ -98,16 +88,10 @@ pub fn Hint.for_roof(self, roof: Roof, lesson: Lesson, clues: [Clue]) -> Hint {
   if always_wins { Hint { ..self, pairs: roof.pairs() } } else { self }
 }
 
-spec fn is_sure_win(roof: Roof, lesson: Lesson, clues: [Clue]) -> Bool {
-  roof.pair_count() == lesson.pair_count and every muddle in lesson.muddles() {
-    if could_be_today(muddle, lesson, clues) { roof.is_matched(muddle) }
-  }
-}
-
 // Over cold tea, if any horns are a sure win, his last hint's can't lose, however the player's lie.
 pub proof fn he_misses_no_sure_win(lesson: Lesson, clues: [Clue], lying: Roof, winner: Roof) {
   require clues.size >= lesson.trials and lying.pair_count() == lesson.pair_count
-  require is_sure_win(winner, lesson, clues)
+  require is_sure(winner, lesson, clues)
   claim if hints(lesson, clues) returns told {
     told.last() is some(plainest)
       and if plainest.for_roof(lying, lesson, clues) returns shown {
@@ -120,20 +104,14 @@ pub proof fn he_misses_no_sure_win(lesson: Lesson, clues: [Clue], lying: Roof, w
 
 // And he leaves the player's own sure win alone, unless the cloth makes some horns certain.
 pub proof fn he_keeps_a_sure_win(lesson: Lesson, clues: [Clue], lying: Roof) {
-  require clues.size >= lesson.trials and is_sure_win(lying, lesson, clues)
-  require every roof: Roof { not is_certain_win(roof, lesson, clues) }
+  require clues.size >= lesson.trials and is_sure(lying, lesson, clues)
+  require every roof: Roof { not is_certain(roof, lesson, clues) }
   claim if hints(lesson, clues) returns told {
     told.last() is some(plainest)
       and if plainest.for_roof(lying, lesson, clues) returns shown {
         shown.pairs.size == lying.pair_count()
           and every mat, pair in shown.pairs { pair == lying.pair(mat) }
       }
-  }
-}
-
-spec fn is_certain_win(roof: Roof, lesson: Lesson, clues: [Clue]) -> Bool {
-  roof.pair_count() == lesson.pair_count and every muddle in lesson.muddles() {
-    if every clue in clues { muddle.rings(clue.pair) == clue.rings } { roof.is_matched(muddle) }
   }
 }
 
@@ -160,7 +138,7 @@ pub fn describe_pattern(pattern: [Share]) -> Text {
 // At most one fact for each kind, which comes from the last clue if it can.
 fn newest_facts(lesson: Lesson, clues: [Clue]) -> List<Fact> {
   claim every muddle in lesson.muddles() {
-    if every clue in clues { muddle.rings(clue.pair) == clue.rings } {
+    if fits(muddle, clues) {
       every fact in result { is_true_of(fact, muddle) }
     }
   }

@@ -1,5 +1,6 @@
 // What the teacher answers when he's asked, and why. As with his hints, he's given only the lesson
 // and the cloth.
+import ./certainty { fits }
 import ./horns { Charm, Kind, Muddle, Pair, Section }
 import ./insights { Fact, Share, difference, is_true_of, patterns }
 import ./lessons { Lesson }
@@ -57,10 +58,7 @@ spec fn is_as_good(reason: [Int], other: [Int]) -> Bool {
 }
 
 spec fn could_be(value: Int, question: Question, lesson: Lesson, clues: [Clue]) -> Bool {
-  any muddle in lesson.muddles() {
-    question.answer_in(muddle) == value
-      and every clue in clues { muddle.rings(clue.pair) == clue.rings }
-  }
+  any muddle in lesson.muddles() { question.answer_in(muddle) == value and fits(muddle, clues) }
 }
 
 // These medallions rule out every muddle that would give another answer.

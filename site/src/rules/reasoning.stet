@@ -1,4 +1,5 @@
 // Works a morning out as a player has to, from the smith's measures and the clues alone.
+import ./certainty { fits }
 import ./horns { Charm, Horn, Kind, Muddle, Pair }
 import ./lessons { Lesson }
 import ./morning { Clue }
@@ -14,8 +15,7 @@ pub type Advice = finish(Roof) | sound(Pair)
 // The muddles that the clues haven't ruled out.
 pub fn those_that_fit(muddles: [Muddle], clues: [Clue]) -> List<Muddle> {
   claim every muddle: Muddle {
-    result.has(muddle)
-      == (muddles.has(muddle) and every clue in clues { muddle.rings(clue.pair) == clue.rings })
+    result.has(muddle) == (muddles.has(muddle) and fits(muddle, clues))
   }
 
   muddles.filter(muddle => clues.all(clue => muddle.rings(clue.pair) == clue.rings))

@@ -111,7 +111,7 @@ view HintButton() {
 }
 
 view Verdict() {
-  live sort = if looking_back.seen?.grounds == :daylight { "lucky" } else { "sure" }
+  live sort = if looking_back.seen?.certainty == :lucky { "lucky" } else { "sure" }
 
   <h2>
     if game.morning.is_won() {

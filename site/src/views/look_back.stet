@@ -51,7 +51,7 @@ view Trial(clue: Clue, seen: Hindsight, muddle: Muddle) {
 
 view WouldHaveWon(seen: Hindsight, muddle: Muddle) {
   <div class="winner">
-    <p>"“{story.about_other_horns(seen.grounds)} Yours are on the mats, as you left them.”"</p>
+    <p>"“{story.about_other_horns(seen.certainty)} Yours are on the mats, as you left them.”"</p>
     <ul aria-label="Pairs that would have won">
       for mat, pair in seen.winner.pairs() key mat {
         <li><MeasuredPair pair={pair} muddle={muddle}/></li>
