@@ -9,6 +9,7 @@ limits site
   only site/src/rules/morning may use site/src/rules/lessons.Deck.deal
   only site/src/rules/ may use site/src/rules/lessons.Lesson.muddles
   only site/src/rules/ may use site/src/rules/lessons.Deck.muddles
+  only site/src/rules/ may use site/src/rules/certainty.stet
   // So could code that played on a copy of the morning, without paying in tea.
   only site/src/game may use site/src/rules/diary.replay
   nobody may use site/src/rules/diary.moves_keep_the_secret

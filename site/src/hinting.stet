@@ -17,8 +17,8 @@ pub live shown: Hint? =
 pub live has_more = @place < @prepared.size
 
 pub live is_followed = @shown is some(hint)
-  and not hint.pairs.is_empty()
-  and hint.pairs.all(pair => game.morning.roof.has(pair))
+  and not hint.pairs().is_empty()
+  and hint.pairs().all(pair => game.morning.roof.has(pair))
 
 task drop_stale_hints {
   restart on game.id, game.stance, game.morning.clues.size, game.morning.is_over
@@ -47,8 +47,8 @@ pub fn step(by: Int) {
 
 pub fn follow() {
   hint = @shown else return
-  game.lay_out(hint.pairs)
+  game.lay_out(hint.pairs())
 }
 
 // He can point at only one pair at a time.
-pub fn points_at(section: Section) -> Bool { @shown?.pairs.first()?.has(section) else false }
+pub fn points_at(section: Section) -> Bool { @shown?.pairs().first()?.has(section) else false }

@@ -1,5 +1,6 @@
 // What's said and done on the roof, as the morning goes on.
 import ./game
+import ./hint_words
 import ./hinting
 import ./rules/certainty { Certainty }
 import ./rules/hindsight { Hindsight }
@@ -19,7 +20,7 @@ live ending: Text = if game.morning.is_won() {
 }
 
 live remark: Text = if hinting.shown is some(hint) {
-  "“{hint.words}”{if hinting.is_followed { " The horns lie ready." } else { "" }}"
+  "“{hint_words.describe(hint)}”{if hinting.is_followed { " The horns lie ready." } else { "" }}"
 } else if game.all_agree {
   "The tea lay still for every pair, and he smiles. “There. Now we can greet the sunrise.”"
 } else if game.warmth == 0 {

@@ -1,8 +1,7 @@
 // What can be said of a morning once it's over.
-import ./certainty { Certainty, certainty_of, fits, is_certain, is_sure, surest_roof }
-import ./horns { Muddle }
+import ./certainty { Certainty, Evidence, is_certain, is_sure }
 import ./morning { Morning }
-import ./reasoning { those_that_fit, winning_roof }
+import ./reasoning { winning_roof }
 import ./roof { Roof }
 
 pub data Hindsight {
@@ -36,19 +35,18 @@ pub fn look_back(morning: Morning) -> Hindsight? {
 
   measured = try morning.revealed()
   start = Roof(morning.lesson.pair_count)
-  var left = morning.lesson.muddles(), enough_after: Int? = none
-  var counts: List<Int> = [left.size]
+  var evidence = Evidence(morning.lesson, []), enough_after: Int? = none
+  var counts: List<Int> = [evidence.left.size]
   for place, clue in morning.clues {
-    invariant every muddle: Muddle {
-      left.has(muddle)
-        == (morning.lesson.muddles().has(muddle) and fits(muddle, morning.clues[..place]))
-    }
+    invariant evidence.lesson == morning.lesson and evidence.clues == morning.clues[..place]
 
-    left = those_that_fit(left, [clue])
-    counts.push(left.size)
-    if enough_after is none and winning_roof(start, left) is not none { enough_after = place + 1 }
+    evidence.add(clue)
+    counts.push(evidence.left.size)
+    if enough_after is none and winning_roof(start, evidence.left) is not none {
+      enough_after = place + 1
+    }
   }
 
-  winner = if morning.is_won() { morning.roof } else { surest_roof(morning.lesson, left, measured) }
-  Hindsight { counts, enough_after, winner, certainty: certainty_of(winner, morning.lesson, left) }
+  winner = if morning.is_won() { morning.roof } else { evidence.surest_roof(measured) }
+  Hindsight { counts, enough_after, winner, certainty: evidence.certainty_of(winner) }
 }

@@ -1,6 +1,6 @@
 import random
 import ./by_hand { can_win_in_all, fitting, not_matched_at_first, sound_at_random, sound_horns }
-import ./horns { Charm }
+import ./horns { Charm, Muddle }
 import ./lessons { Lesson }
 
 test "there's no looking back before sunrise" { expect look_back(Morning(:twins, 1)) is none }

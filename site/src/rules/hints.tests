@@ -1,4 +1,5 @@
 import random
+import ../hint_words { describe, describe_fact }
 import ./by_hand {
   Way, can_win_in_all, either_way_round, fitting, gap, not_matched_at_first, sound_at_random,
   sound_horns, ways_of,
@@ -7,7 +8,10 @@ import ./roof { Roof }
 
 fn opening(rings: Int) -> Clue { Clue { pair: Roof(1).pair(0), rings } }
 
-fn spoken(hint: Hint) -> Text { ([hint.words] + hint.facts.map(describe_fact)).join(" ") }
+fn spoken(hint: Hint) -> Text {
+  sentences = if hint is :facts(told) { told.map(describe_fact) } else { [] }
+  ([describe(hint)] + sentences).join(" ")
+}
 
 test "the first hint gives the ways that the rings could have been made" {
   (lesson, rings, meaning) = each(
@@ -28,11 +32,11 @@ test "the first hint gives the ways that the rings could have been made" {
       "could mean that each section lay beside its twin; or 3 from the bells, less 1 from the mouths, less 2 from the middles.",
     ),
   )
-  expect hints(lesson, [opening(rings)])[0].words == "The last medallion {meaning}"
+  expect describe(hints(lesson, [opening(rings)])[0]) == "The last medallion {meaning}"
 }
 
 test "a long list of patterns is cut short, and says so" {
-  expect hints(:heirlooms, [opening(1)])[0].words.ends_with("; and there are other ways.")
+  expect describe(hints(:heirlooms, [opening(1)])[0]).ends_with("; and there are other ways.")
 }
 
 test "the second hint says what's certain, if anything is" {
@@ -42,10 +46,10 @@ test "the second hint says what's certain, if anything is" {
 }
 
 test "when the tea is cold, he asks for no more trials, and owns up to a guess" {
-  muddles = those_that_fit(Lesson.twins.muddles(), [opening(3)])
-  hint = next_step(:twins, muddles, false)
-  expect hint.words.ends_with("only a guess.") and hint.pairs.size == 2
-  expect muddles.any(muddle => hint.pairs.all(pair => muddle.rings(pair) == 0))
+  muddles = fitting(Lesson.twins.muddles(), [opening(3)])
+  hint = next_step(Evidence(:twins, [opening(3)]), false)
+  expect describe(hint).ends_with("only a guess.") and hint.pairs().size == 2
+  expect muddles.any(muddle => hint.pairs().all(pair => muddle.rings(pair) == 0))
   expect hints(:twins, List.filled(8, opening(3))).last() == hint
 }
 
@@ -54,7 +58,7 @@ test "he asks for a spare trial, rather than rely on no morning beginning matche
   sound_horns(edit morning, "sun-sun-sun", "moon-drop-leaf")
   sound_horns(edit morning, "sun-moon-moon", "leaf-leaf-drop")
   expect morning.clues.map(clue => clue.rings) == [5, 6]
-  expect hints(:twins, morning.clues).last()?.words
+  expect hints(:twins, morning.clues).last().map(hint => describe(hint))
     == "Try sun-sun-sun with moon-moon-moon. Those two would tell us a good deal."
 }
 
@@ -74,13 +78,13 @@ test "he never offers the horns as they were found, which always lose" {
   }
 
   hint = hints(:twins, morning.clues).last() else panic("he has nothing to say")
-  expect hint.words.ends_with("sure to win.")
-  expect not hint.pairs.all(pair => Roof(2).has(pair))
+  expect describe(hint).ends_with("sure to win.")
+  expect not hint.pairs().all(pair => Roof(2).has(pair))
 }
 
 test "the plainest hint names the horns that it points at" {
   hint = hints(:first, [])[1]
-  expect hint.words == "Try {hint.pairs[0].name()}. Those two would tell us a good deal."
+  expect describe(hint) == "Try {hint.pairs()[0].name()}. Those two would tell us a good deal."
 }
 
 test "he'd sooner tell what the last clue added than what was known before it" {
@@ -165,7 +169,7 @@ fn check_certainties(told: [Hint], lesson: Lesson, all: [Muddle], left: [Muddle]
   if sentences.is_empty() {
     expect told.is_empty()
   } else {
-    expect told.map(spoken) == ["This much is certain.{sentences}"] and told[0].pairs.is_empty()
+    expect told.map(spoken) == ["This much is certain.{sentences}"] and told[0].pairs().is_empty()
   }
 }
 
@@ -173,36 +177,37 @@ fn check_next_step(hint: Hint, morning: Morning, left: [Muddle]) {
   pair_count = morning.lesson.pair_count
   is_enough = can_win_in_all(Charm.all[..2 * pair_count], left, [])
   if not is_enough and morning.trials_left() > 0 {
-    [pair] = hint.pairs else panic("he should point at one pair")
-    expect hint.words.starts_with("Try {pair.name()}.")
+    [pair] = hint.pairs() else panic("he should point at one pair")
+    expect describe(hint).starts_with("Try {pair.name()}.")
     expect left.any(muddle => muddle.rings(pair) != left[0].rings(pair))
     return
   }
 
-  expect hint.pairs.size == pair_count
-  expect Set.of(hint.pairs.flat_map(pair => pair.sections())).size == 6 * pair_count
-  wins = left.count(muddle => hint.pairs.all(pair => muddle.rings(pair) == 0))
+  expect hint.pairs().size == pair_count
+  expect Set.of(hint.pairs().flat_map(pair => pair.sections())).size == 6 * pair_count
+  wins = left.count(muddle => hint.pairs().all(pair => muddle.rings(pair) == 0))
   if is_enough {
-    expect hint.words.ends_with("without another trial.") and wins == left.size
+    expect describe(hint).ends_with("without another trial.") and wins == left.size
   } else if can_win_in_all(
     Charm.all[..2 * pair_count],
     not_matched_at_first(left, pair_count),
     [],
   ) {
     expect not_matched_at_first(left, pair_count)
-      .all(muddle => hint.pairs.all(pair => muddle.rings(pair) == 0))
-    expect hint.words.contains("no morning begins matched") and hint.words.ends_with("sure to win.")
+      .all(muddle => hint.pairs().all(pair => muddle.rings(pair) == 0))
+    expect describe(hint).contains("no morning begins matched")
+      and describe(hint).ends_with("sure to win.")
   } else {
-    expect hint.words.ends_with("only a guess.")
+    expect describe(hint).ends_with("only a guess.")
     expect not_matched_at_first(left, pair_count)
-      .any(muddle => hint.pairs.all(pair => muddle.rings(pair) == 0))
+      .any(muddle => hint.pairs().all(pair => muddle.rings(pair) == 0))
   }
 }
 
 fn check_hints(morning: Morning, all: [Muddle]) {
   left = fitting(all, morning.clues)
   told = hints(morning.lesson, morning.clues)
-  check_ways(told[0].words, morning.clues[morning.clues.size - 1], left)
+  check_ways(describe(told[0]), morning.clues[morning.clues.size - 1], left)
   check_certainties(told[1..told.size - 1], morning.lesson, all, left)
   check_next_step(told[told.size - 1], morning, left)
 }
@@ -239,7 +244,7 @@ fn cool_tea_beside_a_matched_muddle(lesson: Lesson, all: [Muddle], seed: Int) ->
 
 fn follow(edit morning: Morning, hint: Hint) {
   shown = hint.for_roof(morning.roof, morning.lesson, morning.clues)
-  for pair in shown.pairs { morning.lay_out(pair) }
+  for pair in shown.pairs() { morning.lay_out(pair) }
 }
 
 fn wins_in_all(roof: Roof, muddles: [Muddle]) -> Bool {

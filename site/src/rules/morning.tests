@@ -1,3 +1,4 @@
+import ../hint_words { describe }
 import ./hints { hints }
 
 // In the first lesson's first morning, the long sections are the moon mouth, which has one finger
@@ -43,10 +44,10 @@ fn follow_hints(take mornings: List<Morning>) -> Int {
   (lesson, trials) = (mornings[0].lesson, mornings[0].clues.size)
   hint = hints(lesson, mornings[0].clues).last() else panic("he has nothing to say")
   for edit morning in mornings {
-    for pair in hint.pairs { morning.lay_out(pair) }
+    for pair in hint.pairs() { morning.lay_out(pair) }
   }
 
-  if hint.words.ends_with("without another trial.") {
+  if describe(hint).ends_with("without another trial.") {
     for edit morning in mornings {
       morning.greet_sunrise()
       expect morning.is_won()
@@ -55,10 +56,10 @@ fn follow_hints(take mornings: List<Morning>) -> Int {
     return trials
   }
 
-  expect hint.words.starts_with("Try ") and hint.pairs.size == 1
+  expect describe(hint).starts_with("Try ") and hint.pairs().size == 1
   var by_rings = Map<Int, List<Morning>>()
   for edit morning in mornings {
-    morning.sound(morning.roof.pairs().find(hint.pairs[0]) else panic("it wasn't laid out"))
+    morning.sound(morning.roof.pairs().find(hint.pairs()[0]) else panic("it wasn't laid out"))
     expect morning.clues.size == trials + 1
     by_rings.get_or_insert(morning.clues[trials].rings, []).push(morning)
   }

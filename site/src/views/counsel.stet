@@ -4,9 +4,9 @@ import widgets/dialog
 import ../address
 import ../asking
 import ../game
+import ../hint_words { describe, describe_fact }
 import ../hinting
 import ../looking_back
-import ../rules/hints { describe_fact }
 import ../rules/horns { Kind }
 import ../rules/insights { Fact }
 import ../rules/lessons { Lesson }
@@ -51,11 +51,11 @@ view Remarks() {
   }
   <div class="words" role="status">
     if game.revealed is not none { <Verdict/> }
-    if hinting.shown is some(hint) and not hint.facts.is_empty() {
+    if hinting.shown is some(hint) and hint is :facts(facts) {
       <p>
-        "“{hint.words}"
-        for i, fact in hint.facts key fact.kind {
-          closing = if i == hint.facts.size - 1 { "”" } else { "" }
+        "“{describe(hint)}"
+        for i, fact in facts key fact.kind {
+          closing = if i == facts.size - 1 { "”" } else { "" }
           " " <span class="fact">"{describe_fact(fact)}{closing} " <Why fact={fact}/></span>
         }
       </p>

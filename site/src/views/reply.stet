@@ -2,7 +2,7 @@
 import icons { Icon }
 import ../art/medallion { Medallion }
 import ../asking { Reply }
-import ../rules/hints { describe_pattern }
+import ../hint_words { describe_pattern }
 import ../rules/questions { Answer, Question, Step }
 import ../words
 import ./cloth { Charms }
