@@ -2,16 +2,17 @@
 import ./game
 import ./rules/horns { Section }
 import ./rules/questions { Answer, Question, Step, answer, explain }
+import ./sounding
 
 // `asked_from` is the id of the button that asked, which gets the focus back afterward.
 pub data Reply { question: Question, answer: Answer, steps: List<Step>, asked_from: Text }
 
 pub var shown: Reply? = none
 
-pub live can_ask = game.stance == :resting and not game.morning.is_over
+pub live can_ask = sounding.stance == :resting and not game.morning.is_over
 
 task drop_stale_answer {
-  restart on game.id, game.stance, game.morning.clues, game.morning.is_over
+  restart on game.id, sounding.stance, game.morning.clues, game.morning.is_over
 
   @shown = none
 }

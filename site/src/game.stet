@@ -2,8 +2,7 @@
 import router
 import storage
 import ./address
-import ./art/monks { Stance }
-import ./audio
+import ./hand
 import ./rules/chalk { Chalk }
 import ./rules/diary { Diary, MorningId, Move, replay }
 import ./rules/horns { Muddle, Pair, Section }
@@ -11,12 +10,7 @@ import ./rules/lessons { Deck, Lesson }
 import ./rules/morning { Clue, Morning, rings_heard }
 import ./rules/salvage { read_diary }
 import ./rules/standing { Standing, standing_of }
-
-const drawing_time = 700ms
-const blowing_time = 1500ms
-
-// `is_new` says that the horns earn a medallion, because they hadn't been heard before.
-pub data Trial { clue: Clue, is_new: Bool }
+import ./sounding { Trial }
 
 live saved = storage.slot("diary", Diary {}, from_text: read_diary, on.outside_change: catch_up())
 pub live diary: Diary = @saved.value
@@ -26,28 +20,23 @@ live moves = @diary.entry(@id).moves
 pub live morning: Morning = replay(@dealt, @moves)
 pub live chalk: Chalk = @diary.entry(@id).chalk
 
-// What the monks took up last, and what they're doing with it.
-pub var trial: Trial? = none
-pub var stance = Stance.resting
-
-// The section in the novice's hand, which is waiting for another to change places with.
-pub var held: Section? = none
-
-// The moves that those three belong to. `moves` runs ahead of them when another tab plays on.
+// The moves that the hand and the monks' playing belong to. `moves` runs ahead of them when another
+// tab plays on.
 var known_moves: List<Move> = []
 
 // A move counts from the moment that it's made, but what it tells isn't shown until the note ends.
-pub live stamped: List<Clue> =
-  @morning.clues.filter(clue => @stance == :resting or @trial != Trial { clue, is_new: true })
+pub live stamped: List<Clue> = @morning.clues.filter(
+  clue => sounding.stance == :resting or sounding.trial != Trial { clue, is_new: true }
+)
 
-pub live revealed: Muddle? = if @stance == :resting { @morning.revealed() } else { none }
+pub live revealed: Muddle? = if sounding.stance == :resting { @morning.revealed() } else { none }
 
 // The pair that was blown last, which after a reload has to come from the morning itself.
 pub live last_blown: Clue? =
-  @trial?.clue else @morning.sunrise_call().last() else @morning.clues.last()
+  sounding.trial?.clue else @morning.sunrise_call().last() else @morning.clues.last()
 
 pub live warmth = @morning.lesson.trials - @stamped.size
-pub live can_sound = @stance == :resting and @warmth > 0 and not @morning.is_over
+pub live can_sound = sounding.stance == :resting and @warmth > 0 and not @morning.is_over
 pub live all_agree = @morning.roof.pairs().all(pair => rings_heard(@stamped, pair) == 0)
 
 // A win is saved at once, but its lesson keeps its old count until the monks have finished.
@@ -84,11 +73,8 @@ fn catch_up() {
 
 // Drops whatever was going on, because it belonged to a morning that has changed.
 fn settle() {
-  perform.stop()
-  audio.hush()
-  @trial = none
-  @stance = :resting
-  @held = none
+  sounding.stop()
+  hand.put_down()
   @known_moves = @moves
 }
 
@@ -110,20 +96,14 @@ fn make(move: Move) -> Bool {
   is_made
 }
 
-pub fn put_down() { @held = none }
-
 pub fn pick(section: Section) {
   if @morning.is_over { return }
-  if @held is some(first) and first.kind == section.kind {
-    if first != section { _ = make(:swap(section.kind, first.charm, section.charm)) }
-    @held = none
-  } else {
-    @held = section
-  }
+  other = hand.take_up(section) else return
+  if other != section { _ = make(:swap(section.kind, other.charm, section.charm)) }
 }
 
 pub fn lay_out(pairs: [Pair]) {
-  @held = none
+  hand.put_down()
   for pair in pairs {
     if not make(:lay_out(pair)) { return }
   }
@@ -143,7 +123,8 @@ pub fn sound(mat: Int) {
   is_new = rings_heard(@morning.clues, pair) is none
   if not make(:sound(mat)) { return }
   rings = rings_heard(@morning.clues, pair) else panic("warm tea gave no answer")
-  perform([Clue { pair, rings }], is_new)
+  hand.put_down()
+  sounding.perform([Clue { pair, rings }], is_new)
 }
 
 pub fn greet_sunrise() {
@@ -152,22 +133,6 @@ pub fn greet_sunrise() {
   today = @id
   @wins_before_sunrise = @diary.wins(today.lesson)
   if @morning.is_won() { @saved.change(it => it.record_win(today)) }
-  perform(@morning.sunrise_call(), false)
-}
-
-action perform(clues: List<Clue>, is_new: Bool) {
-  restart if running
-
-  @held = none
-  audio.wake()
-  for clue in clues {
-    @trial = Trial { clue, is_new }
-    @stance = :drawing_out
-    await sleep(drawing_time)
-    @stance = :blowing
-    audio.blow(clue.rings, blowing_time)
-    await sleep(blowing_time)
-  }
-
-  @stance = :resting
+  hand.put_down()
+  sounding.perform(@morning.sunrise_call(), false)
 }

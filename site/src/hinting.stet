@@ -2,6 +2,7 @@
 import ./game
 import ./rules/hints { Hint, hints }
 import ./rules/horns { Section }
+import ./sounding
 
 // All that he has to say of this cloth, how many of those hints he has given, and which is on show,
 // counting from 1.
@@ -21,7 +22,7 @@ pub live is_followed = @shown is some(hint)
   and hint.pairs().all(pair => game.morning.roof.has(pair))
 
 task drop_stale_hints {
-  restart on game.id, game.stance, game.morning.clues.size, game.morning.is_over
+  restart on game.id, sounding.stance, game.morning.clues.size, game.morning.is_over
 
   @prepared = []
   @given = 0

@@ -1,6 +1,7 @@
 // The keyboard's shortcuts.
 import widgets/shortcuts { Command, Keys }
 import ./game
+import ./hand
 
 pub type Shortcut = sound(mat: Int) | put_down
 
@@ -20,6 +21,6 @@ pub fn press(event: KeyEvent) {
   shortcut = @listener.press(event, @commands) else return
   match shortcut {
     :sound(mat) => game.sound(mat)
-    :put_down => game.put_down()
+    :put_down => hand.put_down()
   }
 }

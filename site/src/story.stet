@@ -5,9 +5,10 @@ import ./hinting
 import ./rules/certainty { Certainty }
 import ./rules/hindsight { Hindsight }
 import ./rules/lessons { Lesson }
+import ./sounding
 import ./words
 
-pub live line: Text = match game.stance {
+pub live line: Text = match sounding.stance {
   :drawing_out => "Tashi and Norbu draw the horns out, and seat each joint with a quarter turn."
   :blowing => "They take one breath together, and hold the note dead level."
   :resting => if game.morning.is_over { @ending } else { @remark }
@@ -25,7 +26,7 @@ live remark: Text = if hinting.shown is some(hint) {
   "The tea lay still for every pair, and he smiles. “There. Now we can greet the sunrise.”"
 } else if game.warmth == 0 {
   "“The butter has set, and the tea will say no more. Read the cloth, lay the horns as you think best, and we’ll greet the sunrise.”"
-} else if game.trial is some(trial) and not trial.is_new {
+} else if sounding.trial is some(trial) and not trial.is_new {
   "“The same two horns, so the same answer: {words.rings(trial.clue.rings)}. That one cost us no tea.”"
 } else if game.morning.lesson.pair_count == 1 and game.stamped.last()?.rings == 0 {
   "“Those two agreed before you took them apart. Press their medallion to lay them out again.”"

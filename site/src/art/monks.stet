@@ -1,8 +1,7 @@
 // The monks at their work. Each is drawn from the ground between his feet, facing right.
 import ../rules/horns { Horn, Kind }
+import ../sounding { Stance }
 import ./sections { SectionShape, section_width }
-
-pub type Stance = drawing_out | blowing | resting
 
 pub view Player(horn: Horn, stance: Stance, wears_glasses: Bool = false) {
   <g class="player {stance.name}">

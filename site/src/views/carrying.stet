@@ -3,13 +3,14 @@ import page
 import extra/sortable/dragging
 import ../art/sections { SectionShape, section_width }
 import ../game
+import ../hand
 import ../rules/horns { Charm, Section }
 
 live drag = dragging.drag<Section>(
   on.lift: lift(value),
   on.follow: follow(),
   on.drop: let_go(),
-  on.cancel: game.put_down(),
+  on.cancel: hand.put_down(),
 )
 
 pub live is_dragging = @drag.is_lifted
@@ -21,22 +22,22 @@ var set_aside: Section? = none
 pub fn press(section: Section, event: PointerEvent) { @drag.begin(section, event.handle) }
 
 fn hold(section: Section?) {
-  game.put_down()
+  hand.put_down()
   if section is some(wanted) { game.pick(wanted) }
 }
 
 fn lift(section: Section) {
-  @set_aside = game.held
+  @set_aside = hand.held
   hold(section)
   follow()
 }
 
 fn follow() {
-  if game.held is some(held) and not is_under_pointer(held) { @set_aside = none }
+  if hand.held is some(held) and not is_under_pointer(held) { @set_aside = none }
 }
 
 fn let_go() {
-  held = game.held else return
+  held = hand.held else return
   if is_under_pointer(held) {
     // The browser's click comes next, and does the picking.
     hold(@set_aside)
@@ -47,7 +48,7 @@ fn let_go() {
   if others.first_where(other => is_under_pointer(other)) is some(target) {
     game.pick(target)
   } else {
-    game.put_down()
+    hand.put_down()
   }
 }
 
@@ -62,7 +63,7 @@ fn has_pointer(selector: Str) -> Bool {
 }
 
 pub view Carried() {
-  if @drag.is_lifted and game.held is some(section) {
+  if @drag.is_lifted and hand.held is some(section) {
     <svg
       class="carried"
       viewBox="0 -26 {section_width} 52"

@@ -3,6 +3,7 @@ import ../art/medallion { Medallion }
 import ../art/sections { CharmIcon }
 import ../asking
 import ../game
+import ../hand
 import ../looking_back
 import ../rules/horns { Horn, Kind }
 import ../rules/morning { Clue }
@@ -60,7 +61,7 @@ pub view Charms(horn: Horn) {
   <span class="charms">
     for kind in Kind.all {
       section = horn.section(kind)
-      <span class.held={game.held == section}>
+      <span class.held={hand.held == section}>
         <CharmIcon charm={section.charm}/>
         if game.chalk.fingers(section) is some(fingers) { <small>"{fingers}"</small> }
       </span>

@@ -10,6 +10,7 @@ import ../looking_back
 import ../rules/horns { Kind }
 import ../rules/insights { Fact }
 import ../rules/lessons { Lesson }
+import ../sounding
 import ../story
 import ./reply { ReplyCard }
 import ./section_picker { AskAboutSections }
@@ -24,7 +25,7 @@ pub view Counsel() {
         <AskAboutSections key={game.id}/>
         <button
           class.primary={game.all_agree or game.warmth == 0}
-          aria-disabled={game.stance != :resting}
+          aria-disabled={sounding.stance != :resting}
           on.click={call_sunrise()}
         >
           <Icon name={icons.sunrise}/>"Greet the sunrise"
@@ -82,7 +83,7 @@ const double_press_ms = 500.0
 view HintButton() {
   var last_click_ms: F64? = none
   live is_last = hinting.shown is not none and not hinting.has_more
-  live is_dimmed = game.stance != :resting or hinting.is_followed
+  live is_dimmed = sounding.stance != :resting or hinting.is_followed
 
   // This goes by the clock, so as not to rely on a browser's counting taps as it does clicks.
   fn is_second_half(event: PointerEvent) -> Bool {
@@ -144,7 +145,7 @@ view Onward() {
 action call_sunrise() {
   skip if running
 
-  if game.stance != :resting { return }
+  if sounding.stance != :resting { return }
   if not game.all_agree {
     is_sure = await dialog.confirm(
       "Greet the sunrise with these horns?",

@@ -2,6 +2,7 @@
 import ../art/sections { SectionShape, section_width }
 import ../asking
 import ../game
+import ../hand
 import ../hinting
 import ../rules/horns { Horn, Kind, Pair, Section }
 import ../rules/morning { rings_heard }
@@ -61,9 +62,9 @@ view Piece(section: Section) {
     class.pointed={
       if asking.shown is none { hinting.points_at(section) } else { asking.is_about(section) }
     }
-    class.fits={game.held?.kind == section.kind}
+    class.fits={hand.held?.kind == section.kind}
     aria-label={section.name()}
-    aria-pressed={game.held == section}
+    aria-pressed={hand.held == section}
     disabled={game.morning.is_over}
     on.click={game.pick(section)}
     on.pointerdown={carrying.press(section, event)}

@@ -4,10 +4,11 @@ import ../art/landscape { Censer, Parapet, PrayerFlags, Valley }
 import ../art/monks { Player, Sweeper }
 import ../art/teacher { Teacher }
 import ../game
+import ../sounding
 import ../words
 
 // The rings stay in the bowl until the next trial, so that they can be counted at leisure.
-live rings: Int? = if game.stance == :drawing_out { none } else { game.last_blown?.rings }
+live rings: Int? = if sounding.stance == :drawing_out { none } else { game.last_blown?.rings }
 live heat = F64(game.warmth) / F64(game.morning.lesson.trials)
 
 pub view Scene() {
@@ -34,9 +35,9 @@ view Rooftop() {
     <Censer/>
     <g transform="translate(140 213) scale(-0.8 0.8)"><Sweeper/></g>
     <g transform="translate(300 222)">
-      <Player horn={@horns.upper} stance={game.stance} wears_glasses/>
+      <Player horn={@horns.upper} stance={sounding.stance} wears_glasses/>
     </g>
-    <g transform="translate(215 244)"><Player horn={@horns.lower} stance={game.stance}/></g>
+    <g transform="translate(215 244)"><Player horn={@horns.lower} stance={sounding.stance}/></g>
     <g transform="translate(775 158)"><SmallBowl heat={@heat}/></g>
     <g transform="translate(865 240) scale(1.1)"><Teacher is_smiling={@is_smiling}/></g>
   </svg>
@@ -48,7 +49,7 @@ view Tea() {
   <figure>
     <Bowl
       rings={@rings}
-      is_trembling={game.stance == :blowing}
+      is_trembling={sounding.stance == :blowing}
       heat={@heat}
       aria-label="The tea: {@reading}"
     />
