@@ -13,8 +13,8 @@ limits site
   // So could code that played on a copy of the morning, without paying in tea.
   only site/src/game may use site/src/rules/diary.replay
   nobody may use site/src/rules/diary.moves_keep_the_secret
-  // The diary counts a win before the monks have played it, so views ask the game.
-  only site/src/game may use site/src/rules/diary.Diary.wins
+  // The diary counts a win before the monks have played it, so views go by what's told.
+  only site/src/told may use site/src/rules/diary.Diary.wins
   // Add a new question here only once `answers_keep_the_secret` covers it.
   only site/src/rules/diary may use site/src/rules/morning.stet except site/src/rules/morning.rings_heard, site/src/rules/morning.Morning.new, site/src/rules/morning.Morning.from_deck, site/src/rules/morning.Morning.trials_left, site/src/rules/morning.Morning.is_won, site/src/rules/morning.Morning.revealed, site/src/rules/morning.Morning.sunrise_call
 

@@ -2,6 +2,7 @@ import widgets/dialog
 import widgets/tooltips
 import ./game
 import ./keys
+import ./told
 import ./views/cloth { Cloth }
 import ./views/counsel { Counsel, Measures }
 import ./views/header { Header }
@@ -13,7 +14,7 @@ import ./views/scene { Scene }
 live dawn_percent = if game.morning.is_over {
   100
 } else {
-  60 * game.stamped.size / game.morning.lesson.trials
+  60 * told.stamped.size / game.morning.lesson.trials
 }
 
 view Page() {

@@ -3,6 +3,7 @@ import ./game
 import ./rules/horns { Section }
 import ./rules/questions { Answer, Question, Step, answer, explain }
 import ./sounding
+import ./told
 
 // `asked_from` is the id of the button that asked, which gets the focus back afterward.
 pub data Reply { question: Question, answer: Answer, steps: List<Step>, asked_from: Text }
@@ -22,7 +23,7 @@ pub fn ask(question: Question, asked_from: Str) {
   claim never uses Storage
 
   if not @can_ask { return }
-  (lesson, clues) = (game.morning.lesson, game.stamped)
+  (lesson, clues) = (game.morning.lesson, told.stamped)
   given = answer(lesson, clues, question)
   steps = if given is :certain(_, reason) { explain(lesson, clues, reason) } else { [] }
   @shown = Reply { question, answer: given, steps, asked_from }

@@ -4,13 +4,13 @@ import storage
 import ./address
 import ./hand
 import ./rules/chalk { Chalk }
-import ./rules/diary { Diary, MorningId, Move, replay }
-import ./rules/horns { Muddle, Pair, Section }
-import ./rules/lessons { Deck, Lesson }
+import ./rules/diary { Diary, MorningId, MorningNumber, Move, replay }
+import ./rules/horns { Pair, Section }
+import ./rules/lessons { Deck }
 import ./rules/morning { Clue, Morning, rings_heard }
 import ./rules/salvage { read_diary }
-import ./rules/standing { Standing, standing_of }
-import ./sounding { Trial }
+import ./sounding { Occasion }
+import ./told
 
 live saved = storage.slot("diary", Diary {}, from_text: read_diary, on.outside_change: catch_up())
 pub live diary: Diary = @saved.value
@@ -24,39 +24,12 @@ pub live chalk: Chalk = @diary.entry(@id).chalk
 // tab plays on.
 var known_moves: List<Move> = []
 
-// A move counts from the moment that it's made, but what it tells isn't shown until the note ends.
-pub live stamped: List<Clue> = @morning.clues.filter(
-  clue => sounding.stance == :resting or sounding.trial != Trial { clue, is_new: true }
-)
+pub live can_sound = sounding.stance == :resting and told.warmth > 0 and not @morning.is_over
 
-pub live revealed: Muddle? = if sounding.stance == :resting { @morning.revealed() } else { none }
-
-// The pair that was blown last, which after a reload has to come from the morning itself.
-pub live last_blown: Clue? =
-  sounding.trial?.clue else @morning.sunrise_call().last() else @morning.clues.last()
-
-pub live warmth = @morning.lesson.trials - @stamped.size
-pub live can_sound = sounding.stance == :resting and @warmth > 0 and not @morning.is_over
-pub live all_agree = @morning.roof.pairs().all(pair => rings_heard(@stamped, pair) == 0)
-
-// A win is saved at once, but its lesson keeps its old count until the monks have finished.
-var wins_before_sunrise = 0
-
-pub fn wins(lesson: Lesson) -> Int {
-  is_waiting = lesson == @id.lesson and @morning.is_over and @revealed is none
-  if is_waiting { @wins_before_sunrise } else { @diary.wins(lesson) }
-}
-
-live decks = Lesson.all.map(lesson => Deck(lesson))
-
-pub fn standing(kept: MorningId) -> Standing {
-  deck = @decks[Int(kept.lesson)]
-
-  // The open morning's row mustn't tell what the monks are still playing.
-  if kept == @id { return standing_of(deck, @morning.roof, @stamped, @revealed) }
-
-  left = replay(Morning.from_deck(deck, kept.number), @diary.entry(kept).moves)
-  standing_of(deck, left.roof, left.clues, left.revealed())
+// Any morning of the deck's lesson, after the moves that are kept for it.
+pub fn as_left(deck: Deck, number: MorningNumber) -> Morning {
+  kept = @diary.entry(MorningId { lesson: deck.lesson, number })
+  replay(Morning.from_deck(deck, number), kept.moves)
 }
 
 // Once the address names the morning, playing another in a second tab can't take this one away.
@@ -120,19 +93,24 @@ pub fn advance_chalk(section: Section) {
 pub fn sound(mat: Int) {
   if not @can_sound { return }
   pair = @morning.roof.pair(mat)
-  is_new = rings_heard(@morning.clues, pair) is none
+  occasion: Occasion = if rings_heard(@morning.clues, pair) is none {
+    :new_trial
+  } else {
+    :repeated_trial
+  }
+
   if not make(:sound(mat)) { return }
   rings = rings_heard(@morning.clues, pair) else panic("warm tea gave no answer")
   hand.put_down()
-  sounding.perform([Clue { pair, rings }], is_new)
+  sounding.perform([Clue { pair, rings }], occasion)
 }
 
 pub fn greet_sunrise() {
   if @morning.is_over { return }
   if not make(:greet_sunrise) { return }
   today = @id
-  @wins_before_sunrise = @diary.wins(today.lesson)
+  wins_before = told.wins(today.lesson)
   if @morning.is_won() { @saved.change(it => it.record_win(today)) }
   hand.put_down()
-  sounding.perform(@morning.sunrise_call(), false)
+  sounding.perform(@morning.sunrise_call(), :sunrise(wins_before))
 }

@@ -3,6 +3,7 @@ import ./game
 import ./rules/hints { Hint, hints }
 import ./rules/horns { Section }
 import ./sounding
+import ./told
 
 // All that he has to say of this cloth, how many of those hints he has given, and which is on show,
 // counting from 1.
@@ -13,7 +14,7 @@ pub var place = 0
 tested claim min(1, @prepared.size) <= @place <= @given <= @prepared.size
 
 pub live shown: Hint? =
-  @prepared[..@place].last()?.for_roof(game.morning.roof, game.morning.lesson, game.stamped)
+  @prepared[..@place].last()?.for_roof(game.morning.roof, game.morning.lesson, told.stamped)
 
 pub live has_more = @place < @prepared.size
 
@@ -33,7 +34,7 @@ pub fn ask() {
   // The horns, the cloth and the tea change only by a move that's saved.
   claim never uses Storage
 
-  if @prepared.is_empty() { @prepared = hints(game.morning.lesson, game.stamped) }
+  if @prepared.is_empty() { @prepared = hints(game.morning.lesson, told.stamped) }
   if @has_more { @place += 1 }
   @given = max(@given, @place)
 }

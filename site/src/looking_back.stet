@@ -1,8 +1,9 @@
 // Going through the medallions after sunrise.
 import ./game
 import ./rules/hindsight { Hindsight, look_back }
+import ./told
 
-pub live seen: Hindsight? = if game.revealed is none { none } else { look_back(game.morning) }
+pub live seen: Hindsight? = if told.revealed is none { none } else { look_back(game.morning) }
 
 // Which medallion is on show, counting from 0.
 pub var place = 0
@@ -13,7 +14,7 @@ task begin_again {
   @place = 0
 }
 
-pub fn can_step(by: Int) -> Bool { 0 <= @place + by < game.stamped.size }
+pub fn can_step(by: Int) -> Bool { 0 <= @place + by < told.stamped.size }
 
 pub fn step(by: Int) {
   claim never uses Storage

@@ -7,19 +7,24 @@ const blowing_time = 1500ms
 
 pub type Stance = drawing_out | blowing | resting
 
-// `is_new` says that the horns earn a medallion, because they hadn't been heard before.
-pub data Trial { clue: Clue, is_new: Bool }
+// Only horns that haven't been heard before earn a medallion. `wins_before` is the count that the
+// lesson had as the sunrise was greeted.
+pub type Occasion = new_trial | repeated_trial | sunrise(wins_before: Int)
+
+pub data Note { clue: Clue, occasion: Occasion }
 
 // What the monks took up last, and what they're doing with it.
-pub var trial: Trial? = none
+pub var note: Note? = none
 pub var stance = Stance.resting
 
-pub action perform(clues: List<Clue>, is_new: Bool) {
+pub live under_way: Note? = if @stance == :resting { none } else { @note }
+
+pub action perform(clues: List<Clue>, occasion: Occasion) {
   restart if running
 
   audio.wake()
   for clue in clues {
-    @trial = Trial { clue, is_new }
+    @note = Note { clue, occasion }
     @stance = :drawing_out
     await sleep(drawing_time)
     @stance = :blowing
@@ -34,6 +39,6 @@ pub action perform(clues: List<Clue>, is_new: Bool) {
 pub fn stop() {
   perform.stop()
   audio.hush()
-  @trial = none
+  @note = none
   @stance = :resting
 }

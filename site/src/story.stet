@@ -6,6 +6,7 @@ import ./rules/certainty { Certainty }
 import ./rules/hindsight { Hindsight }
 import ./rules/lessons { Lesson }
 import ./sounding
+import ./told
 import ./words
 
 pub live line: Text = match sounding.stance {
@@ -15,23 +16,23 @@ pub live line: Text = match sounding.stance {
 }
 
 live ending: Text = if game.morning.is_won() {
-  "Every pair speaks with one voice, and the call carries down the valley. He smiles, and drinks his tea{if game.warmth > 0 { " while it’s still warm" } else { ", cold as it is" }}."
+  "Every pair speaks with one voice, and the call carries down the valley. He smiles, and drinks his tea{if told.warmth > 0 { " while it’s still warm" } else { ", cold as it is" }}."
 } else {
   "The note wavers, and Tashi lips it into tune, as he has on other mornings. “No harm done. It’s light enough to measure them now, so look where the lengths were.”"
 }
 
 live remark: Text = if hinting.shown is some(hint) {
   "“{hint_words.describe(hint)}”{if hinting.is_followed { " The horns lie ready." } else { "" }}"
-} else if game.all_agree {
+} else if told.all_agree {
   "The tea lay still for every pair, and he smiles. “There. Now we can greet the sunrise.”"
-} else if game.warmth == 0 {
+} else if told.warmth == 0 {
   "“The butter has set, and the tea will say no more. Read the cloth, lay the horns as you think best, and we’ll greet the sunrise.”"
-} else if sounding.trial is some(trial) and not trial.is_new {
-  "“The same two horns, so the same answer: {words.rings(trial.clue.rings)}. That one cost us no tea.”"
-} else if game.morning.lesson.pair_count == 1 and game.stamped.last()?.rings == 0 {
+} else if sounding.note is some(note) and note.occasion == :repeated_trial {
+  "“The same two horns, so the same answer: {words.rings(note.clue.rings)}. That one cost us no tea.”"
+} else if game.morning.lesson.pair_count == 1 and told.stamped.last()?.rings == 0 {
   "“Those two agreed before you took them apart. Press their medallion to lay them out again.”"
-} else if game.stamped.last() is some(clue) {
-  "“{reading(clue.rings)}”{if game.stamped.size == 1 { " Pick two sections of one kind to swap them." } else { "" }}"
+} else if told.stamped.last() is some(clue) {
+  "“{reading(clue.rings)}”{if told.stamped.size == 1 { " Pick two sections of one kind to swap them." } else { "" }}"
 } else {
   "“{opening(game.morning.lesson)}”"
 }

@@ -1,12 +1,13 @@
 // The chalk beside each section, and what it adds up to.
 import ../game
 import ../rules/horns { Pair, Section }
+import ../told
 
 // After sunrise, the true length takes the guess's place.
 pub view ChalkMark(section: Section) {
   live guess = game.chalk.fingers(section).map(fingers => "+{fingers}")
 
-  if game.revealed is some(muddle) {
+  if told.revealed is some(muddle) {
     <span class="mark measured">"+{muddle.fingers(section)}"</span>
   } else {
     <button
@@ -22,7 +23,7 @@ pub view ChalkMark(section: Section) {
 }
 
 pub view Totals(pair: Pair) {
-  if game.revealed is some(muddle) {
+  if told.revealed is some(muddle) {
     <small class="totals">
       "Measured: +{muddle.length(pair.upper)} and +{muddle.length(pair.lower)}"
     </small>

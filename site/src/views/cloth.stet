@@ -7,18 +7,19 @@ import ../hand
 import ../looking_back
 import ../rules/horns { Horn, Kind }
 import ../rules/morning { Clue }
+import ../told
 import ../words
 
 pub view Cloth() {
   <ol
     class="cloth"
-    class.finished={game.revealed is not none and game.morning.is_won()}
+    class.finished={told.revealed is not none and game.morning.is_won()}
     aria-label="The cloth of clues"
   >
-    for i, clue in game.stamped key i { <li><Panel number={i + 1} clue={clue}/></li> }
-    for blank in 0..game.warmth { <li class="blank" aria-hidden="true"></li> }
+    for i, clue in told.stamped key i { <li><Panel number={i + 1} clue={clue}/></li> }
+    for blank in 0..told.warmth { <li class="blank" aria-hidden="true"></li> }
   </ol>
-  if game.stamped.is_empty() and not game.morning.is_over {
+  if told.stamped.is_empty() and not game.morning.is_over {
     <p class="errand">
       "You’ve muddled the long horns’ sections. Make the two horns of each pair the same length by sunrise."
     </p>

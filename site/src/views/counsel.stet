@@ -12,6 +12,7 @@ import ../rules/insights { Fact }
 import ../rules/lessons { Lesson }
 import ../sounding
 import ../story
+import ../told
 import ./reply { ReplyCard }
 import ./section_picker { AskAboutSections }
 import ./steps { Steps }
@@ -24,13 +25,13 @@ pub view Counsel() {
         if asking.shown is none { <HintButton/> }
         <AskAboutSections key={game.id}/>
         <button
-          class.primary={game.all_agree or game.warmth == 0}
+          class.primary={told.all_agree or told.warmth == 0}
           aria-disabled={sounding.stance != :resting}
           on.click={call_sunrise()}
         >
           <Icon name={icons.sunrise}/>"Greet the sunrise"
         </button>
-      } else if game.revealed is not none {
+      } else if told.revealed is not none {
         <Onward/>
       }
     </div>
@@ -51,7 +52,7 @@ view Remarks() {
     </Steps>
   }
   <div class="words" role="status">
-    if game.revealed is not none { <Verdict/> }
+    if told.revealed is not none { <Verdict/> }
     if hinting.shown is some(hint) and hint is :facts(facts) {
       <p>
         "“{describe(hint)}"
@@ -116,7 +117,7 @@ view Verdict() {
 
   <h2>
     if game.morning.is_won() {
-      "Matched in {game.stamped.size.with_noun("trial", "trials")}: a {@sort} win."
+      "Matched in {told.stamped.size.with_noun("trial", "trials")}: a {@sort} win."
     } else {
       "Not this morning."
     }
@@ -146,7 +147,7 @@ action call_sunrise() {
   skip if running
 
   if sounding.stance != :resting { return }
-  if not game.all_agree {
+  if not told.all_agree {
     is_sure = await dialog.confirm(
       "Greet the sunrise with these horns?",
       detail: "You haven’t heard every pair agree. If they all match you still win, but the morning ends either way.",

@@ -7,14 +7,15 @@ import ../rules/hindsight { Hindsight }
 import ../rules/horns { Horn, Kind, Muddle, Pair }
 import ../rules/morning { Clue }
 import ../story
+import ../told
 import ../words
 import ./steps { Steps }
 
 pub view LookBack() {
-  if looking_back.seen is some(seen) and game.revealed is some(muddle) {
+  if looking_back.seen is some(seen) and told.revealed is some(muddle) {
     <section class="look-back" aria-label="Looking back">
       <p class="review">"“{story.review(seen)}”"</p>
-      if game.stamped.get(looking_back.place) is some(clue) {
+      if told.stamped.get(looking_back.place) is some(clue) {
         <Trial clue={clue} seen={seen} muddle={muddle}/>
       }
       if not game.morning.is_won() { <WouldHaveWon seen={seen} muddle={muddle}/> }
@@ -35,7 +36,7 @@ view Trial(clue: Clue, seen: Hindsight, muddle: Muddle) {
       aria-label="The medallions"
       on.step={looking_back.step(value)}
     >
-      "{@number} of {game.stamped.size}"
+      "{@number} of {told.stamped.size}"
     </Steps>
     <div class="page" role="status">
       <Medallion clue={clue}/>

@@ -6,6 +6,7 @@ import ../hand
 import ../hinting
 import ../rules/horns { Horn, Kind, Pair, Section }
 import ../rules/morning { rings_heard }
+import ../told
 import ../words
 import ./carrying { Carried }
 import ./chalk_marks { ChalkMark, Totals }
@@ -18,7 +19,7 @@ pub view Mats() {
 }
 
 view Mat(mat: Int, pair: Pair) {
-  live heard = game.revealed?.rings(pair) else rings_heard(game.stamped, pair)
+  live heard = told.revealed?.rings(pair) else rings_heard(told.stamped, pair)
 
   <section class="mat" class.agreed={@heard == 0} aria-label="Pair {mat + 1}">
     <HornRow horn={pair.upper}/>
@@ -30,7 +31,7 @@ view Mat(mat: Int, pair: Pair) {
         </p>
         <Totals pair={pair}/>
       </div>
-      if game.revealed is none {
+      if told.revealed is none {
         <button
           id="ask-pair-{mat}"
           aria-label="Ask about pair {mat + 1}"

@@ -4,6 +4,7 @@ import ../address
 import ../game
 import ../rules/diary { MorningId, MorningNumber }
 import ../rules/lessons { Lesson }
+import ../told
 import ./played { Played }
 
 table summary(lesson: Lesson) -> Str {
@@ -70,7 +71,7 @@ pub view Mornings(on.close) {
 }
 
 view LessonCard(lesson: Lesson, on.choose) {
-  live wins = game.wins(lesson)
+  live wins = told.wins(lesson)
   live is_current = lesson == game.id.lesson
 
   // The focus ring is gold too, so on any other lesson it would look like a second choice.

@@ -1,7 +1,12 @@
 // The chooser's list of the mornings that are kept.
 import ../game
 import ../rules/diary { MorningId }
-import ../rules/standing { Standing }
+import ../rules/lessons { Deck, Lesson }
+import ../rules/standing { Standing, standing_of }
+import ../told
+
+// The rows share a deck for each lesson, which makes a hundred of them quick to deal.
+live decks = Lesson.all.map(lesson => Deck(lesson))
 
 pub view Played(on.choose: MorningId) {
   live ids = game.diary.played()
@@ -19,7 +24,7 @@ pub view Played(on.choose: MorningId) {
 }
 
 view Row(id: MorningId, on.choose) {
-  live standing = game.standing(id)
+  live standing = how_it_stands(id)
   live is_open = id == game.id
 
   <button class="plain" aria-current={@is_open} on.click={on.choose()}>
@@ -31,6 +36,13 @@ view Row(id: MorningId, on.choose) {
       ", {@standing.trials.with_noun("trial", "trials")}, {matches(@standing, id.lesson.pair_count)}"
     </small>
   </button>
+}
+
+fn how_it_stands(id: MorningId) -> Standing {
+  deck = @decks[Int(id.lesson)]
+  morning = game.as_left(deck, id.number)
+  so_far = told.about(id, morning)
+  standing_of(deck, morning.roof, so_far.clues, so_far.revealed)
 }
 
 fn matches(standing: Standing, pair_count: Int) -> Text {

@@ -4,12 +4,18 @@ import ../art/landscape { Censer, Parapet, PrayerFlags, Valley }
 import ../art/monks { Player, Sweeper }
 import ../art/teacher { Teacher }
 import ../game
+import ../rules/morning { Clue }
 import ../sounding
+import ../told
 import ../words
 
+// After a reload, the pair that was blown last has to come from the morning itself.
+live last_blown: Clue? =
+  sounding.note?.clue else game.morning.sunrise_call().last() else game.morning.clues.last()
+
 // The rings stay in the bowl until the next trial, so that they can be counted at leisure.
-live rings: Int? = if sounding.stance == :drawing_out { none } else { game.last_blown?.rings }
-live heat = F64(game.warmth) / F64(game.morning.lesson.trials)
+live rings: Int? = if sounding.stance == :drawing_out { none } else { @last_blown?.rings }
+live heat = F64(told.warmth) / F64(game.morning.lesson.trials)
 
 pub view Scene() {
   <div class="scene">
@@ -19,7 +25,7 @@ pub view Scene() {
 }
 
 view Rooftop() {
-  live horns = game.last_blown?.pair else game.morning.roof.pair(0)
+  live horns = @last_blown?.pair else game.morning.roof.pair(0)
   live is_smiling = @rings == 0
 
   <svg
@@ -54,10 +60,10 @@ view Tea() {
       aria-label="The tea: {@reading}"
     />
     <figcaption class="warmth">
-      if game.warmth == 0 {
+      if told.warmth == 0 {
         "The tea is cold"
       } else {
-        "Warm for {game.warmth.with_noun("trial", "trials")}"
+        "Warm for {told.warmth.with_noun("trial", "trials")}"
       }
     </figcaption>
   </figure>
