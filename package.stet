@@ -15,6 +15,9 @@ limits site
   nobody may use site/src/rules/diary.moves_keep_the_secret
   // The diary counts a win before the monks have played it, so views go by what's told.
   only site/src/told may use site/src/rules/diary.Diary.wins
+  // Views play only through moves.stet, so no play is saved or sounded in any other way.
+  only site/src/catching_up may use site/src/saving.add_move
+  only site/src/moves may use site/src/catching_up.try_move, site/src/saving.advance_chalk, site/src/saving.record_win, site/src/sounding.perform
   // Add a new question here only once `answers_keep_the_secret` covers it.
   only site/src/rules/diary may use site/src/rules/morning.stet except site/src/rules/morning.rings_heard, site/src/rules/morning.Morning.new, site/src/rules/morning.Morning.from_deck, site/src/rules/morning.Morning.trials_left, site/src/rules/morning.Morning.is_won, site/src/rules/morning.Morning.revealed, site/src/rules/morning.Morning.sunrise_call
 

@@ -2,6 +2,7 @@ import widgets/dialog
 import widgets/tooltips
 import ./game
 import ./keys
+import ./saving
 import ./told
 import ./views/cloth { Cloth }
 import ./views/counsel { Counsel, Measures }
@@ -21,7 +22,7 @@ view Page() {
   <main class="dark" on.keydown={keys.press(event)} style.--dawn="{@dawn_percent}%">
     <div class="sky">
       <Header/>
-      if game.diary.was_damaged {
+      if saving.diary.was_damaged {
         <p class="alert warning" role="alert">
           "Some of your saved play couldn’t be read, and has been left out."
         </p>

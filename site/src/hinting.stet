@@ -1,5 +1,6 @@
 // The hints that the player has asked for since the last trial.
 import ./game
+import ./moves
 import ./rules/hints { Hint, hints }
 import ./rules/horns { Section }
 import ./sounding
@@ -49,7 +50,7 @@ pub fn step(by: Int) {
 
 pub fn follow() {
   hint = @shown else return
-  game.lay_out(hint.pairs())
+  moves.lay_out(hint.pairs())
 }
 
 // He can point at only one pair at a time.

@@ -2,6 +2,7 @@
 import widgets/shortcuts { Command, Keys }
 import ./game
 import ./hand
+import ./moves
 
 pub type Shortcut = sound(mat: Int) | put_down
 
@@ -20,7 +21,7 @@ fn sound_command(mat: Int) -> Command<Shortcut> {
 pub fn press(event: KeyEvent) {
   shortcut = @listener.press(event, @commands) else return
   match shortcut {
-    :sound(mat) => game.sound(mat)
+    :sound(mat) => moves.sound(mat)
     :put_down => hand.put_down()
   }
 }

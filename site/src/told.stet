@@ -5,12 +5,13 @@ import ./rules/diary { MorningId }
 import ./rules/horns { Muddle }
 import ./rules/lessons { Lesson }
 import ./rules/morning { Clue, Morning, rings_heard }
+import ./saving
 import ./sounding
 
 // A morning's cloth and true lengths, and each lesson's count of wins.
 pub data Told { clues: List<Clue>, revealed: Muddle?, wins: List<Int> }
 
-live saved_wins = Lesson.all.map(lesson => game.diary.wins(lesson))
+live saved_wins = Lesson.all.map(lesson => saving.diary.wins(lesson))
 
 // All that's so, less the news of any note that the monks are still playing in this morning.
 pub fn about(id: MorningId, morning: Morning) -> Told {

@@ -2,8 +2,8 @@
 import page
 import extra/sortable/dragging
 import ../art/sections { SectionShape, section_width }
-import ../game
 import ../hand
+import ../moves
 import ../rules/horns { Charm, Section }
 
 live drag = dragging.drag<Section>(
@@ -23,7 +23,7 @@ pub fn press(section: Section, event: PointerEvent) { @drag.begin(section, event
 
 fn hold(section: Section?) {
   hand.put_down()
-  if section is some(wanted) { game.pick(wanted) }
+  if section is some(wanted) { moves.pick(wanted) }
 }
 
 fn lift(section: Section) {
@@ -46,7 +46,7 @@ fn let_go() {
 
   others = Charm.all.map(charm => Section { ..held, charm })
   if others.first_where(other => is_under_pointer(other)) is some(target) {
-    game.pick(target)
+    moves.pick(target)
   } else {
     hand.put_down()
   }

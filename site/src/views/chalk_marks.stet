@@ -1,5 +1,6 @@
 // The chalk beside each section, and what it adds up to.
 import ../game
+import ../moves
 import ../rules/horns { Pair, Section }
 import ../told
 
@@ -15,7 +16,7 @@ pub view ChalkMark(section: Section) {
       class.chalked={@guess is not none}
       aria-label="Chalk for the {section.name()}: {@guess else "none"}"
       data-tip="Chalk your guess at its length"
-      on.click={game.advance_chalk(section)}
+      on.click={moves.advance_chalk(section)}
     >
       {@guess else "?"}
     </button>

@@ -5,6 +5,7 @@ import ../asking
 import ../game
 import ../hand
 import ../looking_back
+import ../moves
 import ../rules/horns { Horn, Kind }
 import ../rules/morning { Clue }
 import ../told
@@ -43,7 +44,7 @@ view Panel(number: Int, clue: Clue) {
     aria-label="{words.medallion(number, clue)}{chalk_verdict(@fits_chalk)}{@mention}"
     data-tip={if not game.morning.is_over { "Lay these two horns out again" }}
     disabled={game.morning.is_over}
-    on.click={game.lay_out([clue.pair])}
+    on.click={moves.lay_out([clue.pair])}
   >
     <span class="stamp"><Medallion clue={clue}/></span>
     <strong class="count">{words.rings(clue.rings)}</strong>

@@ -7,9 +7,11 @@ import ../game
 import ../hint_words { describe, describe_fact }
 import ../hinting
 import ../looking_back
+import ../moves
 import ../rules/horns { Kind }
 import ../rules/insights { Fact }
 import ../rules/lessons { Lesson }
+import ../saving
 import ../sounding
 import ../story
 import ../told
@@ -134,12 +136,14 @@ view Onward() {
   <a
     class="button"
     class.primary={@harder is none}
-    href={address.of(game.diary.fresh(game.id.lesson))}
+    href={address.of(saving.diary.fresh(game.id.lesson))}
   >
     "Another morning"
   </a>
   if @harder is some(lesson) {
-    <a class="button primary" href={address.of(game.diary.next(lesson))}>"Next: {lesson.title}"</a>
+    <a class="button primary" href={address.of(saving.diary.next(lesson))}>
+      "Next: {lesson.title}"
+    </a>
   }
 }
 
@@ -157,7 +161,7 @@ action call_sunrise() {
     if not is_sure { return }
   }
 
-  game.greet_sunrise()
+  moves.greet_sunrise()
 }
 
 pub view Measures() {

@@ -4,6 +4,7 @@ import ../asking
 import ../game
 import ../hand
 import ../hinting
+import ../moves
 import ../rules/horns { Horn, Kind, Pair, Section }
 import ../rules/morning { rings_heard }
 import ../told
@@ -40,7 +41,7 @@ view Mat(mat: Int, pair: Pair) {
         >
           "Ask"
         </button>
-        <button class="primary" aria-disabled={not game.can_sound} on.click={game.sound(mat)}>
+        <button class="primary" aria-disabled={not moves.can_sound} on.click={moves.sound(mat)}>
           "Sound pair {mat + 1}"
         </button>
       }
@@ -67,7 +68,7 @@ view Piece(section: Section) {
     aria-label={section.name()}
     aria-pressed={hand.held == section}
     disabled={game.morning.is_over}
-    on.click={game.pick(section)}
+    on.click={moves.pick(section)}
     on.pointerdown={carrying.press(section, event)}
   >
     // A new key replays the animation of the section being set down.

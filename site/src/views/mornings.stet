@@ -4,6 +4,7 @@ import ../address
 import ../game
 import ../rules/diary { MorningId, MorningNumber }
 import ../rules/lessons { Lesson }
+import ../saving
 import ../told
 import ./played { Played }
 
@@ -37,7 +38,7 @@ pub view Mornings(on.close) {
     <h2>"Choose a morning"</h2>
     <div class="lessons">
       for lesson in Lesson.all {
-        <LessonCard lesson={lesson} on.choose={go_to(game.diary.next(lesson))}/>
+        <LessonCard lesson={lesson} on.choose={go_to(saving.diary.next(lesson))}/>
       }
     </div>
     <form on.submit={submit()}>

@@ -3,13 +3,14 @@ import ../game
 import ../rules/diary { MorningId }
 import ../rules/lessons { Deck, Lesson }
 import ../rules/standing { Standing, standing_of }
+import ../saving
 import ../told
 
 // The rows share a deck for each lesson, which makes a hundred of them quick to deal.
 live decks = Lesson.all.map(lesson => Deck(lesson))
 
 pub view Played(on.choose: MorningId) {
-  live ids = game.diary.played()
+  live ids = saving.diary.played()
 
   <h3 id="your-mornings">"Your mornings"</h3>
   if @ids.is_empty() {
