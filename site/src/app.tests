@@ -1,5 +1,9 @@
 import test_tabs { BrowserTab, css, role, wait }
-import ./helpers { charms_on, match_twins, open_muted, open_twins, risk_sunrise, said, sound, swap }
+import ./chooser_helpers { chooser_button, open_chooser }
+import ./helpers {
+  charms_on, match_in_two_swaps, open_muted, open_twins, risk_sunrise, said, saved_diary, sound,
+  swap,
+}
 
 with test_tabs
 
@@ -15,7 +19,7 @@ test "a newcomer gets the first lesson, and so does an address that names no mor
   tab = open_muted(
     each("/", "/?lesson=drums&morning=2", "/?lesson=twins&morning=0", "/?lesson=twins&morning=x")
   )
-  expect tab.texts(css(".which")) == ["First lesson · morning 1"]
+  expect tab.texts(chooser_button) == ["First lesson · morning 1"]
   expect tab.address() == "/?lesson=first&morning=1"
 }
 
@@ -31,17 +35,17 @@ test "a morning is kept, and leaving in the middle of a note doesn't take the tr
 
 test "a win is kept and counted, and leads on to other mornings" {
   tab = open_twins()
-  match_twins(tab)
+  match_in_two_swaps(tab)
   risk_sunrise(tab)
   tab.reload()
   expect tab.count(css(".grin")) == 1
   tab.click("Another morning")
-  expect tab.texts(css(".which")) == ["Two pairs · morning 2"]
+  expect tab.texts(chooser_button) == ["Two pairs · morning 2"]
   expect tab.count(css(".grin")) == 0
   tab.back()
   tab.click("Next: The festival")
   expect tab.count(css(".mat")) == 3
-  tab.click(css(".which"))
+  open_chooser(tab)
   expect tab.texts(css(".wins")) == ["1 matched"]
   expect tab.count(css(".lesson:nth-child(2) .wins")) == 1
 }
@@ -50,7 +54,7 @@ test "changing mornings in the middle of a note carries nothing over" {
   tab = open_twins()
   tab.click("Sound pair 2")
   tab.press_in("drop bell", "enter")
-  tab.click(css(".which"))
+  open_chooser(tab)
   tab.click(css(".lesson:nth-child(1)"))
   wait(1s)
   expect tab.count(css(".ripple, .panel, .fits, .player.blowing")) == 0
@@ -60,7 +64,7 @@ test "changing mornings in the middle of a note carries nothing over" {
 
 test "the question about one morning's sunrise doesn't follow the player to another" {
   tab = open_twins()
-  tab.click(css(".which"))
+  open_chooser(tab)
   tab.type("Morning number", "77")
   tab.click("Go")
   expect tab.address() == "/?lesson=twins&morning=77"
@@ -73,10 +77,10 @@ test "the question about one morning's sunrise doesn't follow the player to anot
 
 test "the chooser's number follows the browser's Back" {
   tab = open_twins()
-  tab.click(css(".which"))
+  open_chooser(tab)
   tab.type("Morning number", "77")
   tab.click("Go")
-  tab.click(css(".which"))
+  open_chooser(tab)
   tab.back()
   tab.click("Go")
   expect tab.address() == "/?lesson=twins&morning=1"
@@ -112,7 +116,7 @@ test "the game can be played when the diary is damaged and nothing can be saved"
   tab = open_twins()
   tab.store(:local, "diary", "not a diary")
   tab.set_storage_full(true)
-  match_twins(tab)
+  match_in_two_swaps(tab)
   sound(tab, 1)
   expect tab.texts(css(".panel .count")) == ["still"]
 }
@@ -121,7 +125,7 @@ test "moves that couldn't be saved aren't taken for another tab's" {
   tab = open_twins()
   sound(tab, 1)
   tab.set_storage_full(true)
-  match_twins(tab)
+  match_in_two_swaps(tab)
   sound(tab, 1)
   expect tab.texts(css(".panel .count")) == ["5 rings", "still"]
 }
@@ -153,18 +157,18 @@ test "pressing things at random breaks nothing" {
 test "a tab that missed the sunrise can't win the morning back" {
   (lost, asleep) = (open_twins(), open_twins(browser: "asleep"))
   risk_sunrise(lost)
-  match_twins(asleep)
+  match_in_two_swaps(asleep)
   asleep.store(:local, "diary", lost.stored(:local, "diary"), is_heard: false)
   risk_sunrise(asleep)
   expect asleep.texts(css(".words h2")) == ["Not this morning."]
-  asleep.click(css(".which"))
+  open_chooser(asleep)
   expect (asleep.count(css(".lesson")), asleep.count(css(".wins"))) == (4, 0)
 }
 
 test "a tab that missed a swap doesn't lose the morning with horns that it never showed" {
   (asleep, awake) = (open_twins(), open_twins(browser: "awake"))
   for tab in [asleep, awake] {
-    match_twins(tab)
+    match_in_two_swaps(tab)
     for pair in 1..=2 { sound(tab, pair) }
   }
 
@@ -223,7 +227,7 @@ test "the largest morning number is dealt and kept exactly" {
   tab = open_muted("/?lesson=twins&morning=9223372036854775807")
   risk_sunrise(tab)
   tab.visit("/")
-  expect tab.texts(css(".which")) == ["Two pairs · morning 9223372036854775807"]
+  expect tab.texts(chooser_button) == ["Two pairs · morning 9223372036854775807"]
   expect tab.texts(css(".mark")).join(" ") == "+0 +2 +3 +1 +0 +0 +0 +0 +0 +1 +2 +3"
 }
 
@@ -232,10 +236,6 @@ const warning = "Some of your saved play couldn’t be read, and has been left o
 fn warnings(tab: BrowserTab) -> List<Text> { tab.texts(role(:alert)) }
 
 fn cloth_and_tea(tab: BrowserTab) -> List<Text> { tab.texts(css(".panel .count, .warmth")) }
-
-fn saved_diary(tab: BrowserTab) -> Text {
-  tab.stored(:local, "diary") else panic("nothing is saved")
-}
 
 test "a damaged morning begins again alone, and the page says so until the next move" {
   tab = open_muted("/")
@@ -254,7 +254,7 @@ test "a damaged morning begins again alone, and the page says so until the next 
   tab.visit("/?lesson=twins&morning=1")
   expect cloth_and_tea(tab) == ["5 rings", "Warm for 7 trials"]
   expect warnings(tab) == [warning]
-  tab.click(css(".which"))
+  open_chooser(tab)
   expect tab.texts(css(".lesson:nth-child(1) .wins")) == ["1 matched"]
   tab.click("Close")
 
@@ -263,7 +263,7 @@ test "a damaged morning begins again alone, and the page says so until the next 
   tab.reload()
   expect warnings(tab).is_empty()
   expect cloth_and_tea(tab) == ["5 rings", "1 ring", "Warm for 6 trials"]
-  tab.click(css(".which"))
+  open_chooser(tab)
   expect tab.texts(css(".lesson:nth-child(1) .wins")) == ["1 matched"]
 }
 
@@ -272,7 +272,7 @@ test "a diary that can't be read at all begins empty, with a warning that a newc
   expect warnings(tab).is_empty()
   tab.store(:local, "diary", `{oops`, is_heard: false)
   tab.visit("/")
-  expect tab.texts(css(".which")) == ["First lesson · morning 1"]
+  expect tab.texts(chooser_button) == ["First lesson · morning 1"]
   expect warnings(tab) == [warning]
   sound(tab, 1)
   expect cloth_and_tea(tab) == ["2 rings", "Warm for 2 trials"]
@@ -280,26 +280,26 @@ test "a diary that can't be read at all begins empty, with a warning that a newc
 }
 
 // The page saved this before it could salvage a diary.
-const old_diary = `{"entries":[{"id":{"lesson":"first","number":1},"moves":[{"swap":["mouth","sun","moon"]},"greet_sunrise"],"chalk":{"marks":[]}},{"id":{"lesson":"twins","number":1},"moves":[{"sound":0},{"lay_out":{"upper":{"mouth":"sun","middle":"sun","bell":"sun"},"lower":{"mouth":"moon","middle":"moon","bell":"moon"}}}],"chalk":{"marks":[{"section":{"kind":"bell","charm":"sun"},"fingers":0}]}},{"id":{"lesson":"twins","number":3},"moves":[],"chalk":{"marks":[{"section":{"kind":"bell","charm":"sun"},"fingers":0}]}}],"won":[{"lesson":"first","number":1}]}`
+const three_old_mornings = `{"entries":[{"id":{"lesson":"first","number":1},"moves":[{"swap":["mouth","sun","moon"]},"greet_sunrise"],"chalk":{"marks":[]}},{"id":{"lesson":"twins","number":1},"moves":[{"sound":0},{"lay_out":{"upper":{"mouth":"sun","middle":"sun","bell":"sun"},"lower":{"mouth":"moon","middle":"moon","bell":"moon"}}}],"chalk":{"marks":[{"section":{"kind":"bell","charm":"sun"},"fingers":0}]}},{"id":{"lesson":"twins","number":3},"moves":[],"chalk":{"marks":[{"section":{"kind":"bell","charm":"sun"},"fingers":0}]}}],"won":[{"lesson":"first","number":1}]}`
 
 // This is no longer JSON.
-const torn_diary = old_diary.replace(`"greet_sunrise"]`, `"greet_su`)
+const torn_diary = three_old_mornings.replace(`"greet_sunrise"]`, `"greet_su`)
 
 test "an old diary opens whole, and a tear in the morning that was won costs nothing else" {
   is_torn = each(false, true)
   tab = open_twins()
-  tab.store(:local, "diary", if is_torn { torn_diary } else { old_diary }, is_heard: false)
+  tab.store(:local, "diary", if is_torn { torn_diary } else { three_old_mornings }, is_heard: false)
   tab.reload()
   expect warnings(tab).has(warning) == is_torn
   expect cloth_and_tea(tab) == ["5 rings", "Warm for 7 trials"]
   expect tab.is_visible("Chalk for the sun bell: +0")
-  tab.click(css(".which"))
+  open_chooser(tab)
   expect tab.texts(css(".wins")) == ["1 matched"]
 }
 
 test "a move that's the first to meet the damage doesn't hush it up" {
   tab = open_twins()
-  tab.store(:local, "diary", old_diary)
+  tab.store(:local, "diary", three_old_mornings)
   tab.store(:local, "diary", torn_diary, is_heard: false)
   sound(tab, 2)
   expect cloth_and_tea(tab) == ["5 rings", "1 ring", "Warm for 6 trials"]
@@ -328,13 +328,13 @@ test "a win that's the first to meet the damage is kept, and doesn't end the war
   tab.store(:local, "diary", saved_diary(tab).replace(`"sound"`, `"sovnd"`), is_heard: false)
   risk_sunrise(tab)
   expect warnings(tab) == [warning]
-  tab.click(css(".which"))
+  open_chooser(tab)
   expect tab.texts(css(".wins")) == ["1 matched"]
   expect tab.texts(css(".played button"))
     == ["First lesson, morning 1 Open now won, 0 trials, its pair matches"]
 
   tab.reload()
   expect warnings(tab).is_empty()
-  tab.click(css(".which"))
+  open_chooser(tab)
   expect tab.texts(css(".wins")) == ["1 matched"]
 }

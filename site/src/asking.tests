@@ -1,6 +1,7 @@
-import test_tabs { BrowserTab, css, wait }
+import test_tabs { BrowserTab, css }
+import ./chooser_helpers { open_chooser }
 import ./helpers {
-  ask_about, ask_about_pair, click_hint, lay_horns, lay_winning_twins, make_four_trials,
+  ask_about, ask_about_pair, click_hint, lay_horns, lay_what_four_trials_prove, make_four_trials,
   open_full_festival, open_muted, open_twins, reply, risk_sunrise, said, sound, swap,
 }
 
@@ -30,7 +31,7 @@ test "he lists the rings that a pair could make, until a medallion settles it" {
 test "each mat's pair gets its own answer, and only the reason's medallions are framed" {
   tab = open_twins()
   make_four_trials(tab)
-  lay_winning_twins(tab)
+  lay_what_four_trials_prove(tab)
   for i, horns in ["sun-sun-sun and moon-leaf-drop", "leaf-moon-moon and drop-drop-leaf"] {
     expect ask_about_pair(tab, i + 1)[0]
       == "“The horns {horns} are certain to be still, by medallions 1, 2 and 4.”"
@@ -69,7 +70,7 @@ test "an answer stays through a swap and a chalk mark, and goes when it's out of
     :other_tabs_trial => sound(open_twins(), 2)
     :sunrise => risk_sunrise(tab)
     :another_morning => {
-      tab.click(css(".which"))
+      open_chooser(tab)
       tab.type("Morning number", "17")
       tab.click("Go")
     }
@@ -208,7 +209,7 @@ test "an answer that's too long for the screen is shown from its beginning" {
   set_time_limit(120s)
   tab = open_twins()
   make_four_trials(tab)
-  lay_winning_twins(tab)
+  lay_what_four_trials_prove(tab)
   tab.resize(320, 360)
   tab.tap("Ask about pair 2")
   words = tab.bounding_box(css(".reply > p"))

@@ -1,7 +1,10 @@
 // Two players make the same moves in mornings that have different muddles but give the same clues.
 // Until sunrise, nothing but the morning's number may tell their pages apart.
 import test_tabs { BrowserTab, css, wait }
-import ./helpers { ask_about, ask_about_pair, click_hint, match_twins, open_muted, swap }
+import ./chooser_helpers { open_chooser }
+import ./helpers {
+  ask_about, ask_about_pair, click_hint, go_through_hints, match_in_two_swaps, open_muted, swap,
+}
 import ./rules/horns { Kind }
 import ./rules/lessons { Lesson }
 import ./rules/roof { Roof }
@@ -60,8 +63,7 @@ fn Players.sound(self, pair: Int) {
 }
 
 fn Players.hear_every_hint(self) {
-  @both(tab => click_hint(tab, "Ask for a hint"))
-  while @tabs[0].is_visible("Tell me more") { @both(tab => click_hint(tab, "Tell me more")) }
+  go_through_hints(@tabs[0], label => @both(tab => click_hint(tab, label)))
 }
 
 fn Players.ask(self, kind: Kind) {
@@ -70,7 +72,7 @@ fn Players.ask(self, kind: Kind) {
 }
 
 fn Players.read_list(self) {
-  @both(tab => tab.click(css(".which")))
+  @both(tab => open_chooser(tab))
   expect @tabs[0].count(css(".played button")) == 1
   @both(tab => tab.click("Close"))
 }
@@ -159,7 +161,7 @@ test "horns that would win look just like horns that would lose, until they're b
   // These mornings begin with the same clue, but need different swaps.
   players = open_both(:twins, 17)
   players.sound(1)
-  players.both(tab => match_twins(tab))
+  players.both(tab => match_in_two_swaps(tab))
   players.hear_every_hint()
   players.expect_same_drawing("main")
   players.ask(:mouth)
@@ -177,10 +179,10 @@ test "nor does the list tell them apart, once they've been left for another morn
   set_time_limit(120s)
   players = open_both(:twins, 17)
   players.sound(1)
-  players.both(tab => match_twins(tab))
+  players.both(tab => match_in_two_swaps(tab))
   for tab in players.tabs {
     tab.visit("/?lesson=first&morning=1")
-    tab.click(css(".which"))
+    open_chooser(tab)
     expect tab.texts(css(".played small")) == ["unfinished, 1 trial, 0 of 2 pairs known to match"]
   }
 }

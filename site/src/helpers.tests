@@ -42,15 +42,20 @@ pub fn charms_on(tab: BrowserTab, pair: Int) -> Text {
   charms.join(" ")
 }
 
-// Ends the morning without having heard every pair agree.
-pub fn risk_sunrise(tab: BrowserTab) {
+// Ends the morning without having heard every pair agree, and leaves the monks playing.
+pub fn begin_sunrise(tab: BrowserTab) {
   tab.click("Greet the sunrise")
   tab.click("Blow the horns")
+}
+
+pub fn risk_sunrise(tab: BrowserTab) {
+  begin_sunrise(tab)
   wait(10s)
 }
 
-// Makes the horns of `open_twins` 6 and 6, and 0 and 0.
-pub fn match_twins(tab: BrowserTab) {
+// The quickest way to win in `open_twins`, from the horns as they begin. It makes them 6 and 6, and
+// 0 and 0.
+pub fn match_in_two_swaps(tab: BrowserTab) {
   swap(tab, "bell", "sun", "leaf")
   swap(tab, "middle", "sun", "drop")
 }
@@ -59,6 +64,18 @@ pub fn match_twins(tab: BrowserTab) {
 pub fn click_hint(tab: BrowserTab, label: Str) {
   wait(500ms)
   tab.click(label)
+}
+
+// Asks for his hints until there are no more. `press` is given the button's label each time.
+pub fn go_through_hints(tab: BrowserTab, press: fn(Str)) {
+  press("Ask for a hint")
+  while tab.is_visible("Tell me more") { press("Tell me more") }
+}
+
+pub fn take_plainest_hint(tab: BrowserTab) {
+  go_through_hints(tab, label => click_hint(tab, label))
+  if tab.is_enabled("Lay them out") { click_hint(tab, "Lay them out") }
+  expect said(tab).ends_with("The horns lie ready.")
 }
 
 pub fn said(tab: BrowserTab) -> Text { tab.texts(css(".words p")).join(" ") }
@@ -86,8 +103,9 @@ pub fn make_four_trials(tab: BrowserTab) {
   try_horns(tab, "sun-sun-sun", "leaf-moon-leaf")
 }
 
-// Those four trials make these certain to match.
-pub fn lay_winning_twins(tab: BrowserTab) {
+// Another way to win in `open_twins`, however its horns lie. `make_four_trials` makes these
+// certain.
+pub fn lay_what_four_trials_prove(tab: BrowserTab) {
   lay_horns(tab, ["sun-sun-sun", "moon-leaf-drop", "leaf-moon-moon", "drop-drop-leaf"])
 }
 
@@ -125,13 +143,6 @@ pub fn open_full_festival() -> BrowserTab {
   tab
 }
 
-pub fn take_plainest_hint(tab: BrowserTab) {
-  click_hint(tab, "Ask for a hint")
-  while tab.is_visible("Tell me more") { click_hint(tab, "Tell me more") }
-  if tab.is_enabled("Lay them out") { click_hint(tab, "Lay them out") }
-  expect said(tab).ends_with("The horns lie ready.")
-}
-
 // Two pairs, morning 2, with tea for one more trial. Sounding pair 2 then leaves ten muddles that
 // fit, of which six don't begin matched.
 pub fn make_seven_trials() -> BrowserTab {
@@ -156,4 +167,8 @@ pub fn horns_shown(tab: BrowserTab) -> List<Text> {
       tab.name_of(css(".winner li:nth-child({i / 2 + 1}) .measured-horn:nth-child({i % 2 + 1})"))
     label.split_text(", ").list()[..3].map(section => section.cut(' ').0).join("-")
   })
+}
+
+pub fn saved_diary(tab: BrowserTab) -> Text {
+  tab.stored(:local, "diary") else panic("nothing is saved")
 }

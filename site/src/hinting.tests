@@ -1,7 +1,7 @@
 import test_tabs { BrowserTab, css, wait }
 import ./helpers {
-  charms_on, click_hint, lay_winning_twins, make_four_trials, open_muted, open_twins, risk_sunrise,
-  said, sound, swap, take_plainest_hint, make_seven_trials,
+  charms_on, click_hint, lay_what_four_trials_prove, make_four_trials, make_seven_trials,
+  open_muted, open_twins, risk_sunrise, said, sound, swap, take_plainest_hint,
 }
 
 with test_tabs
@@ -45,7 +45,7 @@ test "his last hint keeps horns that are certain to match, whenever they were la
   buttons = ["Ask for a hint", "Tell me more", "Tell me more"]
   heard_before = each(0..=3)
   for button in buttons[..heard_before] { click_hint(tab, button) }
-  lay_winning_twins(tab)
+  lay_what_four_trials_prove(tab)
   for button in buttons[heard_before..] { click_hint(tab, button) }
   expect said(tab).ends_with("without another trial.” The horns lie ready.")
   tab.press_in("Lay them out", "enter")
@@ -62,7 +62,7 @@ test "his last hint keeps horns that are certain to match, whenever they were la
 test "his last hint doesn't keep horns that would win only by luck" {
   tab = open_twins()
   for pair in 1..=2 { sound(tab, pair) }
-  lay_winning_twins(tab)
+  lay_what_four_trials_prove(tab)
   take_plainest_hint(tab)
   expect [1, 2].any(pair => charms_on(tab, pair) == "sun sun sun leaf moon leaf")
 }

@@ -1,7 +1,9 @@
 import test_tabs { BrowserTab, css, wait }
+import ./chooser_helpers { open_chooser }
 import ./helpers {
-  ask_about_pair, charms_on, horns_shown, lay_horns, lay_winning_twins, make_four_trials,
-  open_full_festival, open_muted, open_twins, risk_sunrise, sound, swap, try_horns,
+  ask_about_pair, begin_sunrise, charms_on, horns_shown, lay_horns, lay_what_four_trials_prove,
+  make_four_trials, open_full_festival, open_muted, open_twins, risk_sunrise, sound, swap,
+  try_horns,
 }
 
 with test_tabs
@@ -23,8 +25,7 @@ test "one medallion is enough for a sure win in the first lesson" {
   tab = open_muted("/")
   sound(tab, 1)
   swap(tab, "mouth", "sun", "moon")
-  tab.click("Greet the sunrise")
-  tab.click("Blow the horns")
+  begin_sunrise(tab)
   expect tab.count(css(".look-back, .framed")) == 0
   wait(3s)
   expect verdict(tab) == [
@@ -37,7 +38,7 @@ test "one medallion is enough for a sure win in the first lesson" {
 test "each medallion shows its lengths and what it ruled out, before a reload and after" {
   tab = open_twins()
   make_four_trials(tab)
-  lay_winning_twins(tab)
+  lay_what_four_trials_prove(tab)
   risk_sunrise(tab)
   saved = tab.stored(:local, "diary")
   if each(false, true) { tab.reload() }
@@ -69,11 +70,11 @@ test "a lucky win counts, even with no medallion to go through" {
   trials = each(2, 0)
   tab = open_twins()
   for pair in 1..=trials { sound(tab, pair) }
-  lay_winning_twins(tab)
+  lay_what_four_trials_prove(tab)
   risk_sunrise(tab)
   expect verdict(tab) == ["Matched in {trials} trials: a lucky win.", lucky]
   expect tab.is_visible("Later medallion") == (trials > 0)
-  tab.click(css(".which"))
+  open_chooser(tab)
   expect tab.texts(css(".wins")) == ["1 matched"]
 }
 
@@ -81,7 +82,7 @@ test "a win that relies on no morning beginning matched is sure, and he says why
   tab = open_twins()
   try_horns(tab, "sun-sun-sun", "moon-drop-leaf")
   try_horns(tab, "sun-moon-moon", "leaf-leaf-drop")
-  lay_winning_twins(tab)
+  lay_what_four_trials_prove(tab)
   for pair in 1..=2 {
     expect ask_about_pair(tab, pair)[0].ends_with(" could be still, or make 5 rings.”")
   }
@@ -148,12 +149,12 @@ test "after a loss with no trials, he doesn't pretend that the cloth had the ans
 }
 
 // This is in the form that the page saved before it could look back.
-const old_diary = `{"entries":[{"id":{"lesson":"twins","number":1},"moves":[{"sound":0},{"sound":1},"greet_sunrise"],"chalk":{"marks":[]}}],"won":[]}`
+const old_lost_morning = `{"entries":[{"id":{"lesson":"twins","number":1},"moves":[{"sound":0},{"sound":1},"greet_sunrise"],"chalk":{"marks":[]}}],"won":[]}`
 
 test "a morning that was already saved can be looked back over, with a finger on a phone" {
   set_time_limit(120s)
   tab = open_twins()
-  tab.store(:local, "diary", old_diary, is_heard: false)
+  tab.store(:local, "diary", old_lost_morning, is_heard: false)
   tab.resize(each(320, 390), 800)
   tab.reload()
   tab.tap("Later medallion")

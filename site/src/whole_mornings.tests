@@ -1,5 +1,6 @@
 // Mornings that are played from the first trial to the way onward, one for each kind of ending.
 import test_tabs { BrowserTab, css }
+import ./chooser_helpers { chooser_button }
 import ./helpers {
   charms_on, horns_shown, make_seven_trials, open_muted, open_twins, risk_sunrise, said, sound,
   swap, take_plainest_hint,
@@ -22,7 +23,7 @@ test "a first lesson is won in one trial, and leads to another morning or the ne
 
   (link, lesson) = each(("Another morning", "First lesson"), ("Next: Two pairs", "Two pairs"))
   tab.click(link)
-  expect tab.texts(css(".which")) == ["{lesson} · morning 1"]
+  expect tab.texts(chooser_button) == ["{lesson} · morning 1"]
 }
 
 test "his hints win the old horns in four trials, and no lesson comes after those" {

@@ -1,6 +1,7 @@
 import test_tabs { css, wait }
+import ../chooser_helpers { open_chooser }
 import ../helpers {
-  click_hint, match_twins, open_muted, open_twins, risk_sunrise, said, sound, swap,
+  match_in_two_swaps, open_muted, open_twins, risk_sunrise, said, sound, swap, take_plainest_hint,
 }
 import ../rules/lessons { Lesson }
 import ../rules/roof { Roof }
@@ -9,7 +10,7 @@ with test_tabs
 
 test "when every pair has been heard to agree, the sunrise is won without a question" {
   tab = open_twins()
-  match_twins(tab)
+  match_in_two_swaps(tab)
   sound(tab, 1)
   expect said(tab).contains("so must the horns that are left")
   sound(tab, 2)
@@ -73,7 +74,7 @@ test "one matched pair out of two isn't enough" {
   expect tab.texts(css(".heard")) == ["still", "2 rings"]
   expect (tab.count(css(".ripple")), tab.count(css(".grin"))) == (2, 0)
   expect tab.name_of(css(".mat.agreed")) == "Pair 1"
-  tab.click(css(".which"))
+  open_chooser(tab)
   expect (tab.count(css(".lesson")), tab.count(css(".wins"))) == (4, 0)
 }
 
@@ -117,9 +118,7 @@ test "a dimmed button does nothing" {
   expect tab.is_disabled("Ask for a hint")
 
   wait(3s)
-  click_hint(tab, "Ask for a hint")
-  while tab.is_visible("Tell me more") { click_hint(tab, "Tell me more") }
-  click_hint(tab, "Lay them out")
+  take_plainest_hint(tab)
   saved = tab.stored(:local, "diary")
   tab.press_in("Lay them out", "enter")
   expect tab.stored(:local, "diary") == saved

@@ -1,4 +1,5 @@
 import test_tabs { BrowserTab, css, wait }
+import ../chooser_helpers { open_chooser }
 import ../helpers { charms_on, open_muted, open_twins, sound, swap }
 
 with test_tabs
@@ -29,7 +30,7 @@ test "Escape puts a section down, so the next one that's picked swaps with nothi
   expect charms_on(tab, 1) == "sun sun sun moon moon moon"
   expect charms_on(tab, 2) == "leaf leaf leaf drop drop drop"
   expect tab.name_of(css(".piece[aria-pressed=true]")) == "leaf bell"
-  tab.click(css(".which"))
+  open_chooser(tab)
   expect tab.is_visible("No morning has been played yet.")
 }
 

@@ -1,6 +1,7 @@
 import json
 import test_tabs { BrowserTab, css, role, wait }
-import ../helpers { lay_horns, open_muted, open_twins }
+import ../chooser_helpers { chooser_button, open_chooser }
+import ../helpers { begin_sunrise, lay_horns, open_muted, open_twins }
 import ../rules/diary { Diary }
 import ../rules/reasoning { winning_roof }
 import ../rules/roof { Roof }
@@ -11,7 +12,7 @@ const refusal = "Mornings have whole numbers, from 1."
 
 test "the chooser says what a morning's number has to be" {
   tab = open_twins()
-  tab.click(css(".which"))
+  open_chooser(tab)
   for typed in ["0", "-3", "1.5", "abc"] {
     tab.type("Morning number", typed)
     tab.click("Go")
@@ -21,7 +22,7 @@ test "the chooser says what a morning's number has to be" {
 
   tab.type("Morning number", "2")
   tab.click("Go")
-  expect tab.texts(css(".which")) == ["Two pairs · morning 2"]
+  expect tab.texts(chooser_button) == ["Two pairs · morning 2"]
   expect tab.count(css("dialog")) == 0
 }
 
@@ -40,7 +41,7 @@ test "whatever is typed either opens that morning, or is told what a number has 
     ("2nd", none),
   )
   tab = open_twins()
-  tab.click(css(".which"))
+  open_chooser(tab)
   tab.type("Morning number", typed)
   expect tab.texts(role(:alert)).is_empty()
   tab.press("enter")
@@ -51,7 +52,7 @@ test "whatever is typed either opens that morning, or is told what a number has 
 test "only the current lesson stands out when the chooser opens, by pointer or by keyboard" {
   lesson = each(Lesson.all)
   tab = open_muted("/?lesson={lesson.name}&morning=5")
-  if each(false, true) { tab.click(css(".which")) } else { tab.press_in(css(".which"), "enter") }
+  if each(false, true) { open_chooser(tab) } else { tab.press_in(chooser_button, "enter") }
   expect tab.texts(css(".lesson[aria-current=true] strong")) == [lesson.title]
   expect tab.is_focused(css(".lesson[aria-current=true]"))
 }
@@ -76,9 +77,11 @@ test "while the monks play at sunrise, the chooser reads as it did before, win o
     lay_horns(tab, names.map(name => name[..]))
   }
 
-  tab.click(css(".which"))
+  open_chooser(tab)
   before = tab.texts(css("dialog"))
-  for step in ["Close", "Greet the sunrise", "Blow the horns", css(".which")] { tab.click(step) }
+  tab.click("Close")
+  begin_sunrise(tab)
+  open_chooser(tab)
   expect tab.count(css(".player.drawing_out")) == 2
   while tab.count(css(".player.resting")) == 0 {
     expect tab.texts(css("dialog")) == before

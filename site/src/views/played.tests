@@ -1,6 +1,10 @@
 import json
 import test_tabs { BrowserTab, css, role, wait }
-import ../helpers { charms_on, lay_winning_twins, open_muted, risk_sunrise, sound, swap }
+import ../chooser_helpers { chooser_button, open_chooser }
+import ../helpers {
+  begin_sunrise, charms_on, lay_what_four_trials_prove, open_muted, risk_sunrise, saved_diary,
+  sound, swap,
+}
 import ../rules/diary { Diary, Entry, MorningId }
 
 with test_tabs
@@ -14,7 +18,7 @@ const festival_row = "The festival, morning 1 unfinished, 3 trials, 1 of 3 pairs
 fn marked(row: Str) -> Text { row.replace("morning 1 ", "morning 1 Open now ") }
 
 fn rows(tab: BrowserTab) -> List<Text> {
-  tab.click(css(".which"))
+  open_chooser(tab)
   found = tab.texts(css(".played button"))
   expect tab.is_visible(nothing_played) == found.is_empty()
   expect tab.texts(css(".played [aria-current=true]"))
@@ -24,7 +28,7 @@ fn rows(tab: BrowserTab) -> List<Text> {
 }
 
 fn press_row(tab: BrowserTab, place: Int) {
-  tab.click(css(".which"))
+  open_chooser(tab)
   tab.click(css(".played li:nth-child({place}) button"))
   expect tab.count(css("dialog")) == 0
 }
@@ -54,10 +58,6 @@ fn lose_a_hundred_festivals(tab: BrowserTab) {
   }
 }
 
-fn saved_diary(tab: BrowserTab) -> Text {
-  tab.stored(:local, "diary") else panic("nothing is saved")
-}
-
 test "a morning that was only opened has no row" {
   tab = open_muted("/?lesson=twins&morning=5")
   expect rows(tab).is_empty()
@@ -81,7 +81,7 @@ test "a row opens its morning as it was left, and moves up only once that's play
   tab.click("Chalk for the sun mouth: none")
   expect rows(tab) == [marked(twins_row), festival_row, first_row]
 
-  lay_winning_twins(tab)
+  lay_what_four_trials_prove(tab)
   for pair in 1..=2 { sound(tab, pair) }
   expect rows(tab)[0] == "Two pairs, morning 1 Open now unfinished, 4 trials, 2 of 2 pairs match"
   tab.click("Greet the sunrise")
@@ -98,7 +98,7 @@ test "a lost morning counts a pair that the monks never reached, and opens at it
   lost = "The festival, morning 1 lost, 0 trials, 1 of 3 pairs match"
   expect rows(tab) == [marked(lost)]
   look_back = tab.texts(css(".look-back"))
-  tab.click(css(".which"))
+  open_chooser(tab)
   tab.click(css(".lesson:nth-child(1)"))
   expect rows(tab) == [lost]
   press_row(tab, 1)
@@ -126,7 +126,7 @@ fn damage_label(tab: BrowserTab, damaged: Str) {
 }
 
 fn cards_with_wins(tab: BrowserTab) -> List<Text> {
-  tab.click(css(".which"))
+  open_chooser(tab)
   found = tab.texts(css(".lesson:has(.wins) :is(strong, .wins)"))
   tab.click("Close")
   found
@@ -145,7 +145,7 @@ test "a damaged letter in the name of the wins costs no win and no row, then or 
   tab.click("Another morning")
   sound(tab, 1)
   damage_label(tab, each(`"wom"`, `won"`, `"on"`, `"wn"`, `"wo"`, `"won`))
-  tab.click(css(".which"))
+  open_chooser(tab)
   expect tab.texts(css(".played .outcome")) == ["unfinished", "lost", "won", "won", "won"]
   tab.click("Close")
   expect cards_with_wins(tab) == ["First lesson", "3 matched"]
@@ -190,8 +190,8 @@ test "a row waits for the monks, as the cloth and the verdict do" {
   wait(3s)
   expect rows(tab) == ["{begins} unfinished, 1 trial, its pair doesn’t match"]
 
-  for step in ["Greet the sunrise", "Blow the horns"] { tab.click(step) }
-  tab.click(css(".which"))
+  begin_sunrise(tab)
+  open_chooser(tab)
   expect tab.texts(css(".played .outcome")) == ["unfinished"]
   wait(3s)
   expect tab.texts(css(".played button")) == ["{begins} lost, 1 trial, its pair doesn’t match"]
@@ -200,19 +200,19 @@ test "a row waits for the monks, as the cloth and the verdict do" {
 test "so does the lesson's card, but the win is kept if the player doesn't wait" {
   tab = open_muted("/?lesson=first&morning=1")
   swap(tab, "mouth", "sun", "moon")
-  for step in ["Greet the sunrise", "Blow the horns"] { tab.click(step) }
-  tab.click(css(".which"))
+  begin_sunrise(tab)
+  open_chooser(tab)
   expect tab.texts(css(".wins, .played .outcome")) == ["unfinished"]
   match each("wait", "reload", "leave") {
     "wait" => wait(3s)
     "reload" => {
       tab.reload()
-      tab.click(css(".which"))
+      open_chooser(tab)
     }
     else => {
       tab.click(css(".lesson:nth-child(2)"))
       tab.click("Sound pair 1")
-      tab.click(css(".which"))
+      open_chooser(tab)
     }
   }
 
@@ -223,14 +223,14 @@ test "so does the lesson's card, but the win is kept if the player doesn't wait"
 test "an open list follows play in another tab" {
   tab = win_first_lesson()
   other = open_muted("/?lesson=twins&morning=1")
-  tab.click(css(".which"))
+  open_chooser(tab)
   for pair in 1..=2 { sound(other, pair) }
   expect tab.texts(css(".played button")) == [twins_row, marked(first_row)]
 }
 
 test "the keyboard reaches the rows after Close, and a screen reader gets a named list of them" {
   tab = play_three_mornings()
-  tab.press_in(css(".which"), "enter")
+  tab.press_in(chooser_button, "enter")
   expect tab.count(role(:list, "Your mornings")) == 1
   tab.focus("Close")
   for row in [marked(festival_row), twins_row] {
@@ -239,7 +239,7 @@ test "the keyboard reaches the rows after Close, and a screen reader gets a name
   }
 
   tab.press("enter")
-  expect tab.address() == "/?lesson=twins&morning=1" and tab.is_focused(css(".which"))
+  expect tab.address() == "/?lesson=twins&morning=1" and tab.is_focused(chooser_button)
 }
 
 test "a hundred mornings push out the first, but not its win, and begun again it has a new row" {
@@ -253,7 +253,7 @@ test "a hundred mornings push out the first, but not its win, and begun again it
     expect row.starts_with("The festival, morning {100 - place}{mark} lost, 0 trials, ")
   }
 
-  tab.click(css(".which"))
+  open_chooser(tab)
   expect tab.texts(css(".lesson:nth-child(1) .wins")) == ["1 matched"]
 
   tab.visit("/?lesson=first&morning=1")
@@ -276,7 +276,7 @@ test "a hundred rows fit a phone, with the lessons in sight, and a finger can re
   tab = open_muted("/?lesson=festival&morning=100")
   tab.store(:local, "diary", json.encode(Diary { entries }))
   tab.resize(390, 800)
-  tab.tap(css(".which"))
+  tab.tap(chooser_button)
   expect tab.count(css(".played button")) == 100
   expect tab.bounding_boxes(css(".lesson"))
     .all(card => card.y >= 0.0 and card.y + card.height <= 800.0)

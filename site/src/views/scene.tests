@@ -1,5 +1,5 @@
 import test_tabs { css, wait }
-import ../helpers { open_muted, open_twins, sound, swap }
+import ../helpers { begin_sunrise, open_muted, open_twins, sound, swap }
 
 with test_tabs
 
@@ -75,8 +75,7 @@ test "at sunrise the bowl shows each pair in turn, up to the first that disagree
   for kind in ["mouth", "middle"] { swap(tab, kind, "moon", "leaf") }
   swap(tab, "bell", "leaf", "star")
   swap(tab, "mouth", "drop", "star")
-  tab.click("Greet the sunrise")
-  tab.click("Blow the horns")
+  begin_sunrise(tab)
   wait(1s)
   for reading in ["still", "2 rings", "2 rings"] {
     expect tab.name_of(css(".bowl")) == "The tea: {reading}"
