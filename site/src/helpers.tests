@@ -1,5 +1,5 @@
 // Steps and questions that the page tests share.
-import test_tabs { BrowserTab, css, open_blank_tab, wait }
+import test_tabs { BrowserTab, css, open_blank_tab, role, wait }
 
 // Sound moves a test to Chromium, which is slow, so only views/header.tests has it on.
 pub fn open_muted(address: Str, browser: Str = "tab") -> BrowserTab {
@@ -172,3 +172,5 @@ pub fn horns_shown(tab: BrowserTab) -> List<Text> {
 pub fn saved_diary(tab: BrowserTab) -> Text {
   tab.stored(:local, "diary") else panic("nothing is saved")
 }
+
+pub fn warnings(tab: BrowserTab) -> List<Text> { tab.texts(role(:alert)) }

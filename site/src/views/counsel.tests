@@ -54,7 +54,7 @@ test "in every lesson, what he says after still tea is true of the mats" {
   }
 }
 
-test "another arrangement wins too, though it was never sounded and has no twins in it" {
+test "any matched arrangement wins, though it was never sounded and has no twins in it" {
   tab = open_twins()
 
   // In each pair, a long mouth and a long middle stand against a long bell.

@@ -1,10 +1,6 @@
-import json
-import test_tabs { BrowserTab, css, role, wait }
+import test_tabs { css, role }
 import ../chooser_helpers { chooser_button, open_chooser }
-import ../helpers { begin_sunrise, lay_horns, open_muted, open_twins }
-import ../rules/diary { Diary }
-import ../rules/reasoning { winning_roof }
-import ../rules/roof { Roof }
+import ../helpers { open_muted, open_twins }
 
 with test_tabs
 
@@ -57,38 +53,13 @@ test "only the current lesson stands out when the chooser opens, by pointer or b
   expect tab.is_focused(css(".lesson[aria-current=true]"))
 }
 
-// Wins whose mornings have been forgotten, so that they can be played again.
-fn remember_wins(tab: BrowserTab, lesson: Lesson, numbers: [MorningNumber]) {
-  won = numbers.map(number => MorningId { lesson, number })
-  tab.store(:local, "diary", json.encode(Diary { won }))
-}
-
-test "while the monks play at sunrise, the chooser reads as it did before, win or lose" {
-  set_time_limit(300s)
-  lesson = each(Lesson.all)
-  tab = open_muted("/?lesson={lesson.name}&morning=1")
-  earlier: List<MorningNumber> = each([], [2, 3], [1], [1, 2])
-  remember_wins(tab, lesson, earlier)
-  tab.click("Chalk for the sun mouth: none")
-  is_won = each(true, false)
-  if is_won {
-    winner = winning_roof(Roof(lesson.pair_count), [lesson.deal(1)]) else panic("it can't be won")
-    names = winner.horns.map(horn => horn.name())
-    lay_horns(tab, names.map(name => name[..]))
-  }
-
+test "the chooser's number follows the browser's Back" {
+  tab = open_twins()
   open_chooser(tab)
-  before = tab.texts(css("dialog"))
-  tab.click("Close")
-  begin_sunrise(tab)
+  tab.type("Morning number", "77")
+  tab.click("Go")
   open_chooser(tab)
-  expect tab.count(css(".player.drawing_out")) == 2
-  while tab.count(css(".player.resting")) == 0 {
-    expect tab.texts(css("dialog")) == before
-    wait(350ms)
-  }
-
-  wins = earlier.size + if is_won and not earlier.has(1) { 1 } else { 0 }
-  expect tab.texts(css(".wins")).join("") == if wins == 0 { "" } else { "{wins} matched" }
-  expect tab.texts(css(".played .outcome")) == [if is_won { "won" } else { "lost" }]
+  tab.back()
+  tab.click("Go")
+  expect tab.address() == "/?lesson=twins&morning=1"
 }

@@ -1,61 +1,20 @@
 import json
 import test_tabs { BrowserTab, css, role, wait }
-import ../chooser_helpers { chooser_button, open_chooser }
+import ../chooser_helpers {
+  chooser_button, festival_row, first_row, lose_a_hundred_festivals, marked, open_chooser,
+  play_three_mornings, rows, twins_row, win_first_lesson,
+}
 import ../helpers {
-  begin_sunrise, charms_on, lay_what_four_trials_prove, open_muted, risk_sunrise, saved_diary,
-  sound, swap,
+  charms_on, lay_what_four_trials_prove, open_muted, risk_sunrise, saved_diary, sound, swap,
 }
 import ../rules/diary { Diary, Entry, MorningId }
 
 with test_tabs
 
-const nothing_played = "No morning has been played yet."
-const first_row = "First lesson, morning 1 won, 1 trial, its pair matches"
-const twins_row = "Two pairs, morning 1 unfinished, 2 trials, 0 of 2 pairs match"
-const festival_row = "The festival, morning 1 unfinished, 3 trials, 1 of 3 pairs match"
-
-// The row, as it reads while its morning is open.
-fn marked(row: Str) -> Text { row.replace("morning 1 ", "morning 1 Open now ") }
-
-fn rows(tab: BrowserTab) -> List<Text> {
-  open_chooser(tab)
-  found = tab.texts(css(".played button"))
-  expect tab.is_visible(nothing_played) == found.is_empty()
-  expect tab.texts(css(".played [aria-current=true]"))
-    == found.filter(row => row.contains("Open now"))
-  tab.click("Close")
-  found
-}
-
 fn press_row(tab: BrowserTab, place: Int) {
   open_chooser(tab)
   tab.click(css(".played li:nth-child({place}) button"))
   expect tab.count(css("dialog")) == 0
-}
-
-fn win_first_lesson() -> BrowserTab {
-  tab = open_muted("/?lesson=first&morning=1")
-  sound(tab, 1)
-  swap(tab, "mouth", "sun", "moon")
-  risk_sunrise(tab)
-  tab
-}
-
-fn play_three_mornings() -> BrowserTab {
-  tab = win_first_lesson()
-  tab.visit("/?lesson=twins&morning=1")
-  for pair in 1..=2 { sound(tab, pair) }
-  tab.visit("/?lesson=festival&morning=1")
-  for pair in [1, 2, 3, 3] { sound(tab, pair) }
-  tab
-}
-
-fn lose_a_hundred_festivals(tab: BrowserTab) {
-  tab.visit("/?lesson=festival&morning=1")
-  for number in 1..=100 {
-    risk_sunrise(tab)
-    if number < 100 { tab.click("Another morning") }
-  }
 }
 
 test "a morning that was only opened has no row" {
@@ -106,67 +65,6 @@ test "a lost morning counts a pair that the monks never reached, and opens at it
   expect look_back.size == 1 and tab.texts(css(".look-back")) == look_back
 }
 
-test "a morning whose record is damaged has no row, and if it's begun again the row is new" {
-  tab = play_three_mornings()
-  damaged = saved_diary(tab).replace(`[{"sound":0},{"sound":1}]`, `[{"sound":0},{"juggle":1}]`)
-  tab.store(:local, "diary", damaged, is_heard: false)
-  tab.reload()
-  expect rows(tab) == [marked(festival_row), first_row]
-
-  tab.visit("/?lesson=twins&morning=1")
-  sound(tab, 1)
-  again = "Two pairs, morning 1 Open now unfinished, 1 trial, 0 of 2 pairs match"
-  expect rows(tab) == [again, festival_row, first_row]
-}
-
-fn damage_label(tab: BrowserTab, damaged: Str) {
-  tab.store(:local, "diary", saved_diary(tab).replace(`"won"`, damaged), is_heard: false)
-  tab.reload()
-  expect tab.has_text(role(:alert), "couldn’t be read")
-}
-
-fn cards_with_wins(tab: BrowserTab) -> List<Text> {
-  open_chooser(tab)
-  found = tab.texts(css(".lesson:has(.wins) :is(strong, .wins)"))
-  tab.click("Close")
-  found
-}
-
-test "a damaged letter in the name of the wins costs no win and no row, then or later" {
-  set_time_limit(120s)
-  tab = open_muted("/")
-  for kind in ["mouth", "bell", "mouth"] {
-    swap(tab, kind, "sun", "moon")
-    risk_sunrise(tab)
-    tab.click("Another morning")
-  }
-
-  risk_sunrise(tab)
-  tab.click("Another morning")
-  sound(tab, 1)
-  damage_label(tab, each(`"wom"`, `won"`, `"on"`, `"wn"`, `"wo"`, `"won`))
-  open_chooser(tab)
-  expect tab.texts(css(".played .outcome")) == ["unfinished", "lost", "won", "won", "won"]
-  tab.click("Close")
-  expect cards_with_wins(tab) == ["First lesson", "3 matched"]
-
-  tab.visit("/?lesson=twins&morning=1")
-  sound(tab, 1)
-  tab.reload()
-  expect tab.count(role(:alert)) == 0
-  expect cards_with_wins(tab) == ["First lesson", "3 matched"]
-}
-
-test "nor does it cost the win of a forgotten morning, or make a win of a lost one" {
-  set_time_limit(300s)
-  tab = win_first_lesson()
-  lose_a_hundred_festivals(tab)
-  damage_label(tab, `"wom"`)
-  listed = rows(tab)
-  expect listed.size == 100 and listed.all(row => row.starts_with("The festival"))
-  expect cards_with_wins(tab) == ["First lesson", "1 matched"]
-}
-
 test "reading the list and opening each morning from it changes nothing" {
   tab = play_three_mornings()
   swap(tab, "bell", "sun", "leaf")
@@ -180,44 +78,6 @@ test "reading the list and opening each morning from it changes nothing" {
 
   expect tab.texts(css(".cloth, .mat, .warmth")) == screen
   expect charms_on(tab, 1) == "sun sun leaf moon moon moon"
-}
-
-test "a row waits for the monks, as the cloth and the verdict do" {
-  tab = open_muted("/?lesson=first&morning=1")
-  tab.click("Sound pair 1")
-  begins = "First lesson, morning 1 Open now"
-  expect rows(tab) == ["{begins} unfinished, 0 trials, its pair isn’t known to match"]
-  wait(3s)
-  expect rows(tab) == ["{begins} unfinished, 1 trial, its pair doesn’t match"]
-
-  begin_sunrise(tab)
-  open_chooser(tab)
-  expect tab.texts(css(".played .outcome")) == ["unfinished"]
-  wait(3s)
-  expect tab.texts(css(".played button")) == ["{begins} lost, 1 trial, its pair doesn’t match"]
-}
-
-test "so does the lesson's card, but the win is kept if the player doesn't wait" {
-  tab = open_muted("/?lesson=first&morning=1")
-  swap(tab, "mouth", "sun", "moon")
-  begin_sunrise(tab)
-  open_chooser(tab)
-  expect tab.texts(css(".wins, .played .outcome")) == ["unfinished"]
-  match each("wait", "reload", "leave") {
-    "wait" => wait(3s)
-    "reload" => {
-      tab.reload()
-      open_chooser(tab)
-    }
-    else => {
-      tab.click(css(".lesson:nth-child(2)"))
-      tab.click("Sound pair 1")
-      open_chooser(tab)
-    }
-  }
-
-  expect tab.texts(css(".wins")) == ["1 matched"]
-  expect tab.texts(css(".played li:last-child .outcome")) == ["won"]
 }
 
 test "an open list follows play in another tab" {

@@ -175,7 +175,7 @@ test "horns that would win look just like horns that would lose, until they're b
     == ["Matched in 1 trial: a lucky win.", "Not this morning."]
 }
 
-test "nor does the list tell them apart, once they've been left for another morning" {
+test "the list doesn't tell winning horns from losing ones, once their morning has been left" {
   set_time_limit(120s)
   players = open_both(:twins, 17)
   players.sound(1)
