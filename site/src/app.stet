@@ -5,10 +5,11 @@ import ./keys
 import ./saving
 import ./told
 import ./views/cloth { Cloth }
-import ./views/counsel { Counsel, Measures }
+import ./views/counsel { Counsel }
 import ./views/header { Header }
 import ./views/look_back { LookBack }
 import ./views/mats { Mats }
+import ./views/measures { Measures }
 import ./views/scene { Scene }
 
 // The sky pales with each trial, but keeps most of its color for the sunrise.
