@@ -2,6 +2,7 @@
 import ./rules/certainty { Certainty }
 import ./rules/hints { Hint }
 import ./rules/insights { Fact, Share }
+import ./words
 
 const patterns_told = 3
 
@@ -43,11 +44,5 @@ pub fn describe_pattern(pattern: [Share]) -> Text {
 }
 
 pub fn describe_fact(fact: Fact) -> Text {
-  gap = if fact.gap == 0 {
-    "the same length"
-  } else {
-    "{fact.gap.with_noun("finger", "fingers")} apart"
-  }
-
-  "The {fact.first.name} and {fact.second.name} {fact.kind.plural} are {gap}."
+  "The {fact.first.name} and {fact.second.name} {fact.kind.plural} are {words.apart([fact.gap])}."
 }

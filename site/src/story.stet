@@ -1,7 +1,5 @@
-// What's said and done on the roof, as the morning goes on.
+// What's said and done on the roof, as the morning goes on. hint_words.stet has his hints.
 import ./game
-import ./hint_words
-import ./hinting
 import ./rules/certainty { Certainty }
 import ./rules/hindsight { Hindsight }
 import ./rules/lessons { Lesson }
@@ -21,9 +19,7 @@ live ending: Text = if game.morning.is_won() {
   "The note wavers, and Tashi lips it into tune, as he has on other mornings. “No harm done. It’s light enough to measure them now, so look where the lengths were.”"
 }
 
-live remark: Text = if hinting.shown is some(hint) {
-  "“{hint_words.describe(hint)}”{if hinting.is_followed { " The horns lie ready." } else { "" }}"
-} else if told.all_agree {
+live remark: Text = if told.all_agree {
   "The tea lay still for every pair, and he smiles. “There. Now we can greet the sunrise.”"
 } else if told.warmth == 0 {
   "“The butter has set, and the tea will say no more. Read the cloth, lay the horns as you think best, and we’ll greet the sunrise.”"

@@ -2,10 +2,20 @@
 import ./rules/morning { Clue }
 
 pub fn rings(count: Int) -> Text {
-  if count == 0 { "still" } else { count.with_noun("ring", "rings") }
+  if count == 0 { "still" } else { one_of([count], "ring") }
 }
 
-pub fn fingers(count: Int) -> Text { count.with_noun("finger", "fingers") }
+pub fn fingers(count: Int) -> Text { one_of([count], "finger") }
+
+// How far apart two sections are. `gaps` is just 0, or else has no 0 in it.
+pub fn apart(gaps: [Int]) -> Text {
+  if gaps == [0] { "the same length" } else { "{one_of(gaps, "finger")} apart" }
+}
+
+// As in "1 finger", or "2, 4 or 6 rings".
+pub fn one_of(counts: [Int], noun: Str) -> Text {
+  "{listed(counts, "or")} {noun}{if counts == [1] { "" } else { "s" }}"
+}
 
 pub fn medallion(number: Int, clue: Clue) -> Text {
   "Medallion {number}, {clue.pair.name()}: {rings(clue.rings)}"

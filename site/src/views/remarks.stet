@@ -24,18 +24,21 @@ pub view Remarks() {
   }
   <div class="words" role="status">
     if told.revealed is not none { <Verdict/> }
-    if hinting.shown is some(hint) and hint is :facts(facts) {
-      <p>
-        "“{describe(hint)}"
-        for i, fact in facts key fact.kind {
-          closing = if i == facts.size - 1 { "”" } else { "" }
-          " " <span class="fact">"{describe_fact(fact)}{closing} " <Why fact={fact}/></span>
-        }
-      </p>
-    } else {
-      <p>{story.line}</p>
-    }
+    if hinting.shown is some(hint) { <SpokenHint hint={hint}/> } else { <p>{story.line}</p> }
   </div>
+}
+
+view SpokenHint(hint: Hint) {
+  live facts: List<Fact> = if hint is :facts(certain) { certain } else { [] }
+
+  <p>
+    "“{describe(hint)}{if @facts.is_empty() { "”" } else { "" }}"
+    for i, fact in @facts key fact.kind {
+      closing = if i == @facts.size - 1 { "”" } else { "" }
+      " " <span class="fact">"{describe_fact(fact)}{closing} " <Why fact={fact}/></span>
+    }
+    if hinting.is_followed { " The horns lie ready." }
+  </p>
 }
 
 view Why(fact: Fact) {

@@ -52,10 +52,9 @@ fn describe(question: Question, answer: Answer) -> Text {
 
 fn outcomes(question: Question, values: [Int]) -> Text {
   gaps = values.filter(value => value > 0)
-  (counts, ending) = (words.listed(gaps, "or"), if gaps == [1] { "" } else { "s" })
   (level, apart) = match question {
-    :sections(_, _, _) => ("be the same length", "be {counts} finger{ending} apart")
-    :pair(_) => ("be still", "make {counts} ring{ending}")
+    :sections(_, _, _) => ("be {words.apart([0])}", "be {words.apart(gaps)}")
+    :pair(_) => ("be {words.rings(0)}", "make {words.one_of(gaps, "ring")}")
   }
 
   if gaps.is_empty() { level } else if values.has(0) { "{level}, or {apart}" } else { apart }
