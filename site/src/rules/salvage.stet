@@ -28,17 +28,29 @@ fn read_in_pieces(text: Str) -> Diary {
   }
 }
 
-// An entry's id looks just like a win, so wins are known by their list's name. If that's what was
-// damaged, they're known by their list, which has nothing else in it.
+// A win is written just as an entry's id is, so it's known only by where it stands:
+//
+//     {"entries":[{"id":ID,"moves":…},…],"won":[ID,ID]}
+//
+// There are two signs of that place: the name "won", and a list with nothing but ids in it. One
+// wrong character can spoil either sign, but not both.
 fn wins_in(text: Str) -> List<MorningId> {
-  after_name = text.cut_last_text(`"won"`).1 else {
-    lists = enclosed(text, '[', ']')
-    return lists.flat_map(list => json.try_decode<List<MorningId>>(list) else [])
+  match text.cut_last_text(`"won"`).1 {
+    some(after_name) => ids_in(before_any_entry(after_name))
+    none =>
+      enclosed(text, '[', ']').flat_map(list => json.try_decode<List<MorningId>>(list) else [])
   }
+}
 
-  // An editor may have put the entries last. They begin with two names, of which one may be lost.
-  wins = after_name.cut_text(`"entries"`).0.cut_text(`"id"`).0
-  enclosed(wins, '{', '}').filter_map(object => json.try_decode<MorningId>(object))
+// If an editor has put the entries after the wins, their ids mustn't be taken for more wins. Both
+// of these names come before the first of those ids, so if one is spoiled, the other ends the wins.
+fn before_any_entry(text: Str) -> Str {
+  starts = [`"entries"`, `"id"`].filter_map(name => text.find_bytes(name))
+  text[..(starts.min() else text.size)]
+}
+
+fn ids_in(text: Str) -> List<MorningId> {
+  enclosed(text, '{', '}').filter_map(object => json.try_decode<MorningId>(object))
 }
 
 // One stray quote stops a JSON parser, so this goes by brackets alone. No word in a diary has one,

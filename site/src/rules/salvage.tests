@@ -35,8 +35,45 @@ fn without(diary: Diary, place: Int) -> Diary {
   Diary { ..diary, entries: diary.entries[..place] + diary.entries[place + 1..], was_damaged: true }
 }
 
-fn open_with_record(diary: Diary, place: Int, record: Str) -> Diary {
-  opened(json.encode(diary).replace(json.encode(diary.entries[place]), record))
+// How the page saves a diary, and two ways that an editor might leave it.
+type Layout = saved | wins_first | spaced
+
+fn Layout.write(self, diary: Diary) -> Text {
+  (entries, won) = (json.encode(diary.entries), json.encode(diary.won))
+  match self {
+    :saved => json.encode(diary)
+    :wins_first => `{"won":` + won + `,"entries":` + entries + `}`
+    :spaced => ` { "entries" : ` + entries + ` , "won" : ` + won + ` } `
+  }
+}
+
+fn Layout.open_with_record(self, diary: Diary, place: Int, record: Str) -> Diary {
+  opened(@write(diary).replace(json.encode(diary.entries[place]), record))
+}
+
+// What can happen to one character.
+type Slip = lost | changed(Char) | added_before(Char) | added_after(Char)
+
+fn Slip.make(self, text: Str, at: Int) -> Text {
+  here = text[at..at + 1]
+  middle = match self {
+    :lost => ""
+    :changed(other) => "{other}"
+    :added_before(other) => "{other}{here}"
+    :added_after(other) => "{here}{other}"
+  }
+
+  "{text[..at]}{middle}{text[at + 1..]}"
+}
+
+// The text after each slip that could be made at `at` with these characters.
+fn slips(text: Str, at: Int, characters: Str) -> List<Text> {
+  var all: List<Slip> = [:lost]
+  for other in characters.chars {
+    all += [:changed(other), :added_before(other), :added_after(other)]
+  }
+
+  all.map(slip => slip.make(text, at)).filter(damaged => damaged != text)
 }
 
 test "a diary that was saved opens whole, however it's spaced" (seed: Int) {
@@ -54,17 +91,17 @@ test "damage anywhere in a morning's record costs just that morning" (seed: Int)
   to = from + 1 + rng.below(record.size - from)
   junk = each("#", `"#`, `#{[`, `]}#`, "é", `#"won":[`, `#"entries":[`)
   for end in [from + 1, to] {
-    expect open_with_record(diary, place, "{record[..from]}{junk}{record[end..]}")
+    expect Layout.saved.open_with_record(diary, place, "{record[..from]}{junk}{record[end..]}")
       == without(diary, place)
   }
 }
 
-test "so does the loss of any one character" {
+test "losing any one character of a morning's record costs just that morning" {
   diary = played(1)
-  place = each(0..3)
+  (layout, place) = (each(Layout.all), each(0..3))
   record = json.encode(diary.entries[place])
   for at in 0..record.size {
-    expect open_with_record(diary, place, "{record[..at]}{record[at + 1..]}")
+    expect layout.open_with_record(diary, place, Slip.lost.make(record, at))
       == without(diary, place)
   }
 }
@@ -81,7 +118,7 @@ test "a record that's good JSON is lost too, if it could be replayed only in par
   record =
     `{"id":{"lesson":"twins","number":9},"moves":` + moves + `,"chalk":{"marks":` + marks + `}}`
   diary = played(1)
-  expect not open_with_record(diary, 1, record).was_damaged
+  expect not Layout.saved.open_with_record(diary, 1, record).was_damaged
 
   (good, bad) = each(
     (`"sound":1`, `"juggle":1`),
@@ -97,36 +134,34 @@ test "a record that's good JSON is lost too, if it could be replayed only in par
     (`"twins"`, `"first"`),
     (`"number":9`, `"number":0`),
   )
-  expect open_with_record(diary, 1, record.replace(good, bad)) == without(diary, 1)
+  expect Layout.saved.open_with_record(diary, 1, record.replace(good, bad)) == without(diary, 1)
   for part in [moves, marks, record] {
-    expect open_with_record(diary, 1, record.replace(part, "null")) == without(diary, 1)
+    expect Layout.saved.open_with_record(diary, 1, record.replace(part, "null"))
+      == without(diary, 1)
   }
 }
 
 test "what's left of a record is never taken for a win" {
   diary = played(1)
-  place = each(0..3)
-  id = json.encode(diary.entries[place].id)
-  expect open_with_record(diary, place, id) == without(diary, place)
-
-  // Nor is it if an editor has put the wins first, and spaced the text out.
-  entries = json.encode(diary.entries).replace(json.encode(diary.entries[place]), id)
-  edited = `{"won":` + json.encode(diary.won) + `,"entries":` + entries + `}`
-  expect opened(json.pretty(edited)) == without(diary, place)
+  (layout, place) = (each(Layout.all), each(0..3))
+  entry = diary.entries[place]
+  text = layout.write(diary).replace(json.encode(entry), json.encode(entry.id))
+  expect opened(text) == without(diary, place)
+  expect opened(json.pretty(text)) == without(diary, place)
 }
 
 test "of two records for one morning, the first stands" {
   diary = played(1)
-  expect open_with_record(diary, 2, json.encode(Entry { id: diary.entries[0].id }))
+  expect Layout.saved.open_with_record(diary, 2, json.encode(Entry { id: diary.entries[0].id }))
     == without(diary, 2)
 }
 
 test "damage to a win costs just that win" {
   diary = played(1)
-  win = json.encode(diary.won[0])
+  (text, win) = (each(Layout.all).write(diary), json.encode(diary.won[0]))
   for at in 0..win.size {
-    text = json.encode(diary).replace(win, "{win[..at]}#{win[at + 1..]}")
-    expect opened(text) == Diary { ..diary, won: diary.won[1..], was_damaged: true }
+    damaged = text.replace(win, Slip.changed('#').make(win, at))
+    expect opened(damaged) == Diary { ..diary, won: diary.won[1..], was_damaged: true }
   }
 }
 
@@ -143,18 +178,6 @@ test "a diary that's cut short keeps all that came before the cut" {
   }
 }
 
-// How the page saves a diary, and two ways that an editor might leave it.
-type Layout = saved | wins_first | spaced
-
-fn Layout.write(self, diary: Diary) -> Text {
-  (entries, won) = (json.encode(diary.entries), json.encode(diary.won))
-  match self {
-    :saved => json.encode(diary)
-    :wins_first => `{"won":` + won + `,"entries":` + entries + `}`
-    :spaced => ` { "entries" : ` + entries + ` , "won" : ` + won + ` } `
-  }
-}
-
 // The text with a "~" for each byte of these records.
 fn blank_out(text: Str, entries: [Entry], won: [MorningId]) -> Text {
   var rest: Text = text
@@ -163,17 +186,6 @@ fn blank_out(text: Str, entries: [Entry], won: [MorningId]) -> Text {
   }
 
   rest
-}
-
-// Each way to lose the character at `at`, to change it, or to add one beside it.
-fn slips(text: Str, at: Int, characters: Str) -> List<Text> {
-  (before, here, after) = (text[..at], text[at..at + 1], text[at + 1..])
-  var middles: List<Text> = [""]
-  for character in characters.chars {
-    middles += ["{character}", "{character}{here}", "{here}{character}"]
-  }
-
-  middles.filter(middle => middle != here).map(middle => "{before}{middle}{after}")
 }
 
 const awkward = `{}[]",:\ 0é`
