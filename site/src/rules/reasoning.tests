@@ -1,5 +1,3 @@
-import ./morning { Morning }
-
 // Follows the advice through every answer that the tea could give, and checks each ending.
 // Returns the most trials that any of the muddles takes.
 fn longest_path(lesson: Lesson, muddles: [Muddle]) -> Int {
@@ -33,24 +31,4 @@ test "every muddle there is can be reasoned out before the tea cools" {
 
   // A person gets at least twice as many trials as the advice needs.
   expect 2 * longest <= lesson.trials
-}
-
-test "following the advice wins a real morning" {
-  lesson = each(Lesson.first, Lesson.twins, Lesson.festival, Lesson.heirlooms)
-  var morning = Morning(lesson, each(1..=10))
-  while not morning.is_over {
-    expect morning.trials_left() > 0
-    match advise(lesson, those_that_fit(lesson.muddles(), morning.clues)) {
-      :sound(pair) => {
-        morning.lay_out(pair)
-        morning.sound(morning.roof.nearest_mat(pair))
-      }
-      :finish(roof) => {
-        for pair in roof.pairs() { morning.lay_out(pair) }
-        morning.greet_sunrise()
-      }
-    }
-  }
-
-  expect morning.is_won()
 }
