@@ -1,5 +1,4 @@
-// listen.py adds this to the page. It plays three trials, and finds the pitches in each one's sound.
-const swapsBeforeTrials = [[], ["sun mouth", "moon mouth"], ["sun bell", "moon bell"]];
+// listen.py adds this to the page. It records the horns, and finds the pitches in their sound.
 const sampleRate = 8000;
 
 // The page plays into a recording, in place of the speakers.
@@ -27,25 +26,7 @@ function pitchesIn(samples) {
   return tried.filter((_, i) => levels[i] > Math.max(loud, levels[i - 1], levels[i + 1]));
 }
 
-async function find(selector) {
-  while (!document.querySelector(selector)) await new Promise((go) => setTimeout(go, 50));
-  return document.querySelector(selector);
+// A recording can be rendered only once, so the page has to be loaded again for each note.
+async function pitchesHeard() {
+  return pitchesIn((await recording.startRendering()).getChannelData(0));
 }
-
-// A recording can be rendered only once, so the page is loaded again for each trial.
-async function playNextTrial() {
-  const trials = JSON.parse(sessionStorage.trials ?? "[]");
-  for (const section of swapsBeforeTrials[trials.length]) {
-    (await find(`[aria-label="${section}"]`)).click();
-  }
-
-  (await find(".mat footer button.primary")).click();
-  const medallion = await find(`.cloth > :nth-child(${trials.length + 1}) .count`);
-  const sound = await recording.startRendering();
-  trials.push({ tea: medallion.textContent, pitches: pitchesIn(sound.getChannelData(0)) });
-  sessionStorage.trials = JSON.stringify(trials);
-  if (trials.length < swapsBeforeTrials.length) location.reload();
-  else await fetch("/", { method: "POST", body: sessionStorage.trials });
-}
-
-playNextTrial();

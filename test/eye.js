@@ -1,15 +1,4 @@
-// look.py adds this to the page. It presses buttons, and measures the charms in pictures of the page.
-async function find(selector) {
-  for (let tries = 0; tries < 1200; tries++) {
-    if (document.querySelector(selector)) return document.querySelector(selector);
-    await new Promise((go) => setTimeout(go, 50));
-  }
-  throw new Error(`The page never showed ${selector}.`);
-}
-
-async function press(selector) {
-  (await find(`${selector}:not([aria-disabled=true])`)).click();
-}
+// look.py adds this to the page. It measures the charms in pictures of the page.
 
 // Charms are known by their shapes on the mats, so they're found whichever view draws them.
 function nameOf(path) {

@@ -4,34 +4,17 @@
 A page test can't force the colors, so this plays a morning of the built site in Chromium, and
 compares pictures of it with its charms and without them.
 """
-import http.server
-import os
-import pathlib
-import threading
-
 from chromium import open_tab
 
 all_charms = {"sun", "moon", "leaf", "drop", "star", "peak"}
 faults = []
 
 
-class Handler(http.server.SimpleHTTPRequestHandler):
-    def __init__(self, *arguments):
-        super().__init__(*arguments, directory=os.environ["SITE"])
-
-    def log_message(self, *arguments):
-        pass
-
-
-def open_festival(tab, port, theme):
+def open_festival(tab, theme):
     media = {"forced-colors": "active", "prefers-color-scheme": theme, "prefers-reduced-motion": "reduce"}
     tab.send("Emulation.setEmulatedMedia", features=[{"name": k, "value": v} for k, v in media.items()])
     tab.send("Emulation.setDeviceMetricsOverride", width=1280, height=1200, deviceScaleFactor=2, mobile=False)
-    tab.send("Page.enable")
-    tab.send("Page.addScriptToEvaluateOnNewDocument", source=pathlib.Path("test/eye.js").read_text())
-    tab.send("Page.navigate", url=f"http://127.0.0.1:{port}/?lesson=festival&morning=1")
-    while tab.receive().get("method") != "Page.loadEventFired":
-        pass
+    tab.visit("/?lesson=festival&morning=1")
 
 
 def look(tab, when, place):
@@ -69,10 +52,8 @@ def play(tab, theme):
     look(tab, f"{theme}, looking back", "main")
 
 
-server = http.server.ThreadingHTTPServer(("127.0.0.1", 0), Handler)
-threading.Thread(target=server.serve_forever, daemon=True).start()
 for theme in ["light", "dark"]:
-    with open_tab() as tab:
-        open_festival(tab, server.server_port, theme)
+    with open_tab("eye.js") as tab:
+        open_festival(tab, theme)
         play(tab, theme)
 assert not faults, "These charms are too faint:\n" + "\n".join(faults)
