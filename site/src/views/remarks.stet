@@ -30,14 +30,14 @@ pub view Remarks() {
 
 view SpokenHint(hint: Hint) {
   live facts: List<Fact> = if hint is :facts(certain) { certain } else { [] }
+  live ending = if hinting.is_followed { "” The horns lie ready." } else { "”" }
 
   <p>
-    "“{describe(hint)}{if @facts.is_empty() { "”" } else { "" }}"
+    "“{describe(hint)}{if @facts.is_empty() { @ending } else { "" }}"
     for i, fact in @facts key fact.kind {
-      closing = if i == @facts.size - 1 { "”" } else { "" }
+      closing = if i == @facts.size - 1 { @ending } else { "" }
       " " <span class="fact">"{describe_fact(fact)}{closing} " <Why fact={fact}/></span>
     }
-    if hinting.is_followed { " The horns lie ready." }
   </p>
 }
 
