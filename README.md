@@ -67,8 +67,8 @@ Hints are free, and the teacher knows only what you do. He first says how the la
 
 Proved, of the facts and the horns that he picks:
 - He rules out just the muddles that don’t fit. A fact that he picks as certain holds in all the rest, and so in the real morning.
-- When he offers horns for every mat, no two need the same section. He takes them for certain just when they are, and for a guess just when they aren’t sure.
-- Over warm tea he offers only horns that are certain. So now and then he asks for a spare trial, though some horns are already sure. He asks for none once the cloth is enough.
+- When he offers horns to end the morning with, no two of them need the same section. He takes them for certain just when they are, and for a guess just when they aren’t sure.
+- Over warm tea he offers them only if they’re certain. So now and then he asks for a spare trial, though some horns are already sure. He asks for none once the cloth is enough.
 - Over cold tea his last hint has horns for every mat, and they’re sure if any horns are. A guess matches in some muddle that fits and doesn’t begin matched, though it needn’t be the likeliest.
 - He keeps your horns if they’re certain. Over cold tea he also keeps them if they’re sure and the cloth isn’t enough. Otherwise his hints don’t depend on how the horns lie.
 

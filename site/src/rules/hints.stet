@@ -63,9 +63,11 @@ pub fn hints(lesson: Lesson, clues: [Clue]) -> List<Hint> {
     if hint is :finish(_, certainty) { certainty == :certain or is_cold }
   }
 
-  // He asks for none once any horns are certain.
+  // Once any horns are certain, he asks for no trial, and offers only such horns.
   claim if any roof: Roof { is_certain(roof, lesson, clues) } {
-    every hint in result { hint is not :sound(_) }
+    result.last() is some(:finish(_, _)) and every hint in result {
+      hint is not (:sound(_) | :finish(_, :sure) | :finish(_, :lucky))
+    }
   }
 
   evidence = Evidence(lesson, clues)
